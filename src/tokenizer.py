@@ -1,0 +1,108 @@
+"""The Python side of tokenizer.stet."""
+from __future__ import annotations
+
+import io
+import keyword
+import tokenize
+
+# stet writes this package.
+from stet import Kind, Lexeme, NotPython
+
+IGNORED = {tokenize.COMMENT, tokenize.NL, tokenize.ENDMARKER}
+LAYOUT = {tokenize.NEWLINE: Kind.newline, tokenize.INDENT: Kind.indent, tokenize.DEDENT: Kind.dedent}
+WORDS = dict.fromkeys(keyword.kwlist, Kind.syntax) | dict.fromkeys(["True", "False", "None"], Kind.literal)
+STRING_STARTS = {n for n, name in tokenize.tok_name.items() if name.endswith("STRING_START")}
+STRING_ENDS = {n for n, name in tokenize.tok_name.items() if name.endswith("STRING_END")}
+
+
+def read(source: bytes) -> list[Lexeme]:
+    # A coding line is a comment, and comments mustn't matter. So it's only consulted when the code
+    # itself, apart from its comments, isn't UTF-8.
+    text = source.decode("utf-8-sig", "replace")
+    if text.count("\ufffd") == source.count("\ufffd".encode()):
+        return lexemes(text)
+
+    try:
+        found = lexemes(text)
+        if not any("\ufffd" in lexeme.text for lexeme in found):
+            return found
+    except NotPython:
+        pass  # It may read well in its own encoding. If not, the next try reports it.
+
+    return lexemes(decode_as_declared(source))
+
+
+def decode_as_declared(source: bytes) -> str:
+    try:
+        encoding, _ = tokenize.detect_encoding(io.BytesIO(source).readline)
+        text = source.decode(encoding, "backslashreplace")
+    except (SyntaxError, LookupError, UnicodeError):
+        text = source.decode("utf-8-sig", "backslashreplace")
+
+    # A few codecs can produce lone surrogates, which aren't text.
+    return text.encode("utf-8", "backslashreplace").decode()
+
+
+def lexemes(text: str) -> list[Lexeme]:
+    # The added line end keeps the last line's tokens from depending on what follows it.
+    lines = io.StringIO(text + "\n", newline=None).readlines()
+    try:
+        return [lexeme(token) for token in whole_tokens(lines) if token.type not in IGNORED]
+    except tokenize.TokenError as error:
+        reason, (row, _) = error.args
+        raise NotPython(min(row, len(lines)), reason)
+    except SyntaxError as error:
+        raise NotPython(error.lineno or 1, error.msg)
+
+
+def lexeme(token: tokenize.TokenInfo) -> Lexeme:
+    row = token.start[0]
+    if token.type == tokenize.NAME:
+        return Lexeme(WORDS.get(token.string, Kind.name_), token.string, row)
+    if token.type == tokenize.OP:
+        return Lexeme(Kind.syntax, token.string, row)
+    if token.type in (tokenize.NUMBER, tokenize.STRING):
+        return Lexeme(Kind.literal, token.string, row)
+    if token.type in LAYOUT:
+        return Lexeme(LAYOUT[token.type], "", row)
+    raise NotPython(row, "unexpected character or unclosed string")
+
+
+def whole_tokens(lines: list[str]) -> list[tokenize.TokenInfo]:
+    """Tokenizes alike in every version of Python, by joining what some of them split.
+
+    From 3.12 on, an f-string comes in parts. Before that, a name is cut at a combining mark.
+    """
+    tokens = []
+    open_strings = []
+    for token in tokenize.generate_tokens(iter(lines).__next__):
+        if token.type in STRING_STARTS:
+            open_strings.append(token.start)
+        elif token.type in STRING_ENDS:
+            start = open_strings.pop()
+            if not open_strings:
+                string = text_between(lines, start, token.end)
+                tokens.append(token._replace(type=tokenize.STRING, string=string, start=start))
+        elif open_strings:
+            continue
+        elif tokens and continues_name(tokens[-1], token):
+            tokens[-1] = tokens[-1]._replace(string=tokens[-1].string + token.string, end=token.end)
+        else:
+            tokens.append(token)
+
+    return tokens
+
+
+def continues_name(before: tokenize.TokenInfo, token: tokenize.TokenInfo) -> bool:
+    return (
+        before.type == tokenize.NAME
+        and token.type in (tokenize.NAME, tokenize.NUMBER, tokenize.ERRORTOKEN)
+        and before.end == token.start
+        and (before.string + token.string).isidentifier()
+    )
+
+
+def text_between(lines: list[str], start: tuple[int, int], end: tuple[int, int]) -> str:
+    spanned = lines[start[0] - 1 : end[0]]
+    spanned[-1] = spanned[-1][: end[1]]
+    return "".join(spanned)[start[1] :]

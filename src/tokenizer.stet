@@ -1,0 +1,21 @@
+// Splits Python source into tokens, with Python's own tokenize module. tokenizer.py answers the
+// port.
+
+pub type Kind =
+  | name
+  | literal  // a number, a string, True, False or None
+  | syntax   // a keyword, an operator or punctuation
+  | newline  // the end of a logical line
+  | indent
+  | dedent
+
+// The text of a newline, an indent or a dedent is empty. `row` is the line of the file that the
+// token starts on.
+pub data Lexeme { kind: Kind, text: Text, row: Size }
+
+pub data NotPython { row: Size, reason: Text }
+
+pub port Tokenizer {
+  // Comments and blank lines are left out.
+  read(source: [u8]) readonly -> List<Lexeme> fails NotPython
+}

@@ -1,0 +1,62 @@
+// These tests call the real tokenize module.
+
+// Shows the tokens on one line, as in `name:x = literal:1 newline`.
+fn shown(source: [u8]) -> Text {
+  words = Tokenizer.read(source).map(lexeme => match lexeme.kind {
+    :syntax => "{lexeme.text}"
+    :name | :literal => "{lexeme.kind.name}:{lexeme.text}"
+    :newline | :indent | :dedent => "{lexeme.kind.name}{lexeme.text}"
+  })
+
+  words.join(" ")
+}
+
+test "names, literals and syntax are told apart" {
+  expect shown("if x is None:\n\tf(1.5, 'a')\n")
+    == "if name:x is literal:None : newline indent name:f ( literal:1.5 , literal:'a' ) newline dedent"
+}
+
+test "an empty file has no tokens" { expect shown(each("", "\n\n", "# note")) == "" }
+
+test "comments, blank lines and line ends leave no trace" {
+  source = each(
+    "x = [1]",
+    "x = [1]  # note",
+    "\n  # note\nx = [  # note\n\n  1]\n   \n\x0c\n  # note",
+    "\u{feff}# note\r\nx = [1]\r\n",
+    "# note\rx = [1]\r",
+  )
+
+  expect shown(source) == "name:x = [ literal:1 ] newline"
+}
+
+test "a token knows the line that it starts on" {
+  expect Tokenizer.read("# note\nx = '''a\n# b'''").map(lexeme => lexeme.row) == [2, 2, 2, 3]
+}
+
+test "an f-string is one literal" {
+  expect shown(`f"é{a:{b}}" + c`) == `literal:f"é{a:{b}}" + name:c newline`
+}
+
+test "a name with combining marks is one name" { expect shown("नाम1") == "name:नाम1 newline" }
+
+test "no comment changes how UTF-8 code is read" {
+  comment = each("coding: ascii", "coding: latin-1", "coding: runes")
+  expect shown("# {comment}\né = 'ü'") == "name:é = literal:'ü' newline"
+  expect shown(concat(["# {comment} ", [0xff], "\né = 'ü'"])) == "name:é = literal:'ü' newline"
+}
+
+test "other code is read as its coding line says" {
+  expect shown(concat(["# coding: latin-1\ncaf", [0xe9]])) == "name:café newline"
+}
+
+test "a string's undecodable bytes are spelled out" {
+  header = each("", "# coding: runes\n", "# coding: hex\n")
+  expect shown(concat([header, "'", [0xe9], "'"])) == `literal:'\xe9' newline`
+}
+
+test "text that can't be tokenized is refused" {
+  expect shown("x = 1\ny = 'open\n") fails NotPython { row: 2, .. }
+  expect shown("if x:\n    a\n  b\n") fails NotPython { row: 3, .. }
+  expect shown(each("f(", "'''open", "x = \0")) fails NotPython { .. }
+}
