@@ -1,0 +1,118 @@
+// The tokens and logical lines of every file, end to end. This is all that the search sees. It has
+// no line numbers, which are the only trace that comments and blank lines leave.
+import ./tokenizer { Kind, Lexeme }
+
+// Two tokens have the same `spelling` exactly when they have the same text.
+pub data Token { kind: Kind, spelling: Size }
+
+// A logical line. The indents and dedents between two lines belong to neither, so a passage can
+// match a copy that was pasted at another depth.
+pub data Line {
+  start: Size,         // its first token
+  end: Size,           // just past its newline
+  words_before: Size,  // how many words the lines before it have
+  words: Size,         // how many tokens it has, apart from its newline
+  can_end: Bool,       // whether a passage may end with it
+  limit: Size,         // the first line that a passage which starts here can't include
+}
+
+pub type Code {
+  pub readonly tokens: List<Token> = [],
+  pub readonly lines: List<Line> = [],
+  pub readonly texts: List<Text> = [],  // by spelling
+  spellings: Map<Text, Size> = Map(),
+}
+
+pub fn Code.new() -> Code { Code {} }
+
+// Adds one token for each lexeme.
+pub fn Code.add_file(edit self, lexemes: [Lexeme]) {
+  offset = @tokens.size
+  for lexeme in lexemes {
+    spelling = @spelling_of(lexeme.text)
+    @tokens.push(Token { kind: lexeme.kind, spelling })
+  }
+
+  statements = split_lines(lexemes)
+  limits = limits_of(statements)
+  first_line = @lines.size
+  for at, statement in statements {
+    words_before = if @lines.last() is some(last) { last.words_before + last.words } else { 0 }
+    @lines.push(Line {
+      start: offset + statement.start,
+      end: offset + statement.start + statement.words.size + 1,
+      words_before,
+      words: statement.words.size,
+      can_end: not statement.is_introduction(),
+      limit: first_line + limits[at],
+    })
+  }
+}
+
+// Counts the names, literals, keywords and operators in `count` lines from `first` on.
+pub fn Code.words_in(self, first: Size, count: Size) -> Int {
+  require count > 0
+
+  last = @lines[first + count - 1]
+  last.words_before + last.words - @lines[first].words_before
+}
+
+fn Code.spelling_of(edit self, text: Str) -> Size {
+  if @spellings.get(text) is some(known) { return known }
+  @spellings[text] = @texts.size
+  @texts.push(text)
+  @texts.size - 1
+}
+
+// A logical line of one file.
+type Statement { start: Size, depth: Int, words: [Lexeme] } where words.size > 0
+
+fn split_lines(lexemes: [Lexeme]) -> List<Statement> {
+  var statements = List<Statement>(), start = 0, depth = 0
+  for at, lexeme in lexemes {
+    match lexeme.kind {
+      :name | :literal | :syntax => continue
+      :indent => depth += 1
+      :dedent => depth -= 1
+      :newline => if start < at {
+        statements.push(Statement { start, depth, words: lexemes[start..at] })
+      }
+    }
+
+    start = at + 1
+  }
+
+  statements
+}
+
+// Whether it's the first line of a function or a class, or a decorator.
+fn Statement.is_definition(self) -> Bool {
+  keyword = if @words[0].text == "async" and @words.size > 1 { 1 } else { 0 }
+  @words[keyword].text is "def" | "class" | "@"
+}
+
+// Whether it only leads up to other code, as a `def` line, a decorator or a docstring does. Those
+// of the next function often match by chance, and shouldn't be counted as part of a copy.
+fn Statement.is_introduction(self) -> Bool {
+  if @words.size == 1 and @words[0].kind == :literal { return true }
+  @words[0].text == "@" or (@is_definition() and @words[@words.size - 1].text == ":")
+}
+
+// For each line, finds the next definition that's less indented, or else the end of the file. The
+// tail of one function and the head of the next could never become a helper.
+fn limits_of(statements: [Statement]) -> List<Size> {
+  var limits = List<Size>.filled(statements.size, statements.size)
+  var ahead = List<Size>()  // Later definitions, each nearer and deeper than the one before.
+  for at, statement in reverse statements {
+    if ahead.last_where(later => statements[later].depth < statement.depth) is some(limit) {
+      limits[at] = limit
+    }
+
+    if statement.is_definition() {
+      ahead.retain(later => statements[later].depth < statement.depth)
+      ahead.push(at)
+    }
+  }
+
+  limits
+}

@@ -1,0 +1,45 @@
+import ./helpers { code_of }
+
+test "a logical line may span several lines of the file, and leaves out its indent" {
+  code = code_of(["if a:\n  f(\n    1)\nb\n"])
+  expect code.lines.map(line => (line.start, line.end)) == [(0, 4), (5, 10), (11, 13)]
+  expect code.words_in(0, 3) == 8 and code.words_in(1, 1) == 4
+}
+
+test "the same text has the same spelling in every file" {
+  code = code_of(["a", "b, a"])
+  expect code.tokens.map(token => code.texts[token.spelling]) == ["a", "", "b", ",", "a", ""]
+  expect code.tokens[0] == code.tokens[4] and code.tokens[0] != code.tokens[2]
+}
+
+test "a passage can't run on into the next file" {
+  expect code_of(["a\nb", "", "c"]).lines.map(line => line.limit) == [2, 2, 3]
+}
+
+test "a passage can't run out of one definition and into another" {
+  source = """
+    class A:
+      def f():
+        pass
+      @cached
+      def g():
+        pass
+    x = 1
+    async def h():
+      pass
+    """
+
+  expect code_of([source]).lines.map(line => line.limit) == [9, 7, 3, 7, 7, 7, 9, 9, 9]
+}
+
+test "a passage can't end with the head of a definition" {
+  source = """
+    @cached
+    async def f():
+      'Does little.'
+      async with a:
+        def g(): pass
+    """
+
+  expect code_of([source]).lines.map(line => line.can_end) == [false, false, false, true, true]
+}
