@@ -1,0 +1,34 @@
+import ./helpers { code_of }
+
+// Takes each file, whole, as a member.
+fn is_family(files: [Str]) -> Bool {
+  code = code_of(files)
+  Family { starts: code.lines.map(line => line.start), size: code.lines[0].end }.passes_check(
+    code.tokens
+  )
+}
+
+test "names may be changed or swapped, and literals may differ freely" {
+  expect is_family(["a = f(a, 1, 1)", "b = g(b, 'x', None)", "f = a(f, 1, 2)"])
+}
+
+test "a name can't have two partners, in either direction" {
+  expect not is_family(["a + a", "b + c"])
+  expect not is_family(["b + c", "a + a"])
+  expect not is_family(["a + b", "c + d", "e + e"])
+}
+
+test "keywords, operators and kinds of token have to agree" {
+  expect not is_family(["a and b", each("a or b", "a + b", "a and 1")])
+}
+
+test "members may touch, but not overlap or run past the end" {
+  tokens = code_of(["a\na\na\na"]).tokens
+  expect Family { starts: [0, 4], size: 4 }.passes_check(tokens)
+  expect not Family { starts: [0, each(0, 2, 6)], size: 4 }.passes_check(tokens)
+}
+
+test "a family needs two members with something in them" {
+  expect not is_family(["a"])
+  expect not Family { starts: [0, 0], size: 0 }.passes_check([])
+}
