@@ -57,6 +57,11 @@ pub fn Code.words_in(self, first: Size, count: Size) -> Int {
   last.words_before + last.words - @lines[first].words_before
 }
 
+// Counts all the tokens that `count` lines from `first` on span.
+pub fn Code.tokens_in(self, first: Size, count: Size) -> Size {
+  if count == 0 { 0 } else { @lines[first + count - 1].end - @lines[first].start }
+}
+
 fn Code.spelling_of(edit self, text: Str) -> Size {
   if @spellings.get(text) is some(known) { return known }
   @spellings[text] = @texts.size

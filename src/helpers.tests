@@ -6,3 +6,20 @@ pub fn code_of(files: [Str]) -> Code {
   for source in files { result.add_file(Tokenizer.read(source)) }
   result
 }
+
+// Generated programs are built from these, so that they often hold copies, near misses and runs.
+pub table Sample | source: Str {
+  assign         | "a = b\n"
+  assign_back    | "b = a\n"
+  assign_self    | "a = a\n"
+  call           | "c(a, 1)\n"
+  other_call     | "b(c, 'x')\n"
+  branch         | "if a:\n  b = c\n"
+  long_branch    | "if b:\n  a = c\n  a = b\n"
+  function       | "def c(a):\n  'Doc.'\n  a = b\n"
+}
+
+pub fn code_of_samples(files: [List<Sample>]) -> Code {
+  sources = files.map(samples => samples.map(sample => sample.source).join(""))
+  code_of(sources.map(source => source[..]))
+}

@@ -1,0 +1,77 @@
+// Compares passages up to renaming, with Brenda Baker's encoding: a name is replaced by the
+// distance back to its last use in the passage, or by 0 if it has none. Two passages then have the
+// same symbols exactly when they're copies.
+import ./code { Code }
+
+pub type Matcher {
+  code: read Code,
+  // One for each token. A name has the distance back to its last use anywhere, and the other
+  // tokens have negative numbers.
+  symbols: List<Int>,
+  // For each distance between two passages, the lines that last matched at that distance. What's
+  // left of a match after its first line still matches, so a long copy is read once, and not once
+  // for each of its lines.
+  last_matches: List<Span>,
+}
+
+data Span { from: Size = 0, to: Size = 0 }
+
+pub fn Matcher.new(code: Code) -> Matcher {
+  var last_uses = List<Size?>.filled(code.texts.size, none), symbols = List<Int>()
+  for at, token in code.tokens {
+    symbols.push(match token.kind {
+      :name => if last_uses[token.spelling] is some(last) { at - last } else { 0 }
+      :literal => -1
+      :newline => -2
+      :indent => -3
+      :dedent => -4
+      :syntax => -5 - token.spelling
+    })
+
+    if token.kind == :name { last_uses[token.spelling] = at }
+  }
+
+  Matcher { code, symbols, last_matches: List.filled(code.lines.size, Span {}) }
+}
+
+// The symbols of the passage that starts at line `first`, from where it has `from` lines to where
+// it has `to`.
+pub fn Matcher.pattern(self, first: Size, from: Size, to: Size) -> List<Int> {
+  origin = @code.lines[first].start
+  var pattern = List<Int>()
+  for offset in @code.tokens_in(first, from)..@code.tokens_in(first, to) {
+    pattern.push(@symbol(origin, offset))
+  }
+
+  pattern
+}
+
+// Counts the whole lines for which the passages that start at lines `a` and `b` are copies. They
+// may overlap.
+pub fn Matcher.common_lines(edit self, a: Size, b: Size) -> Size {
+  require a < b
+
+  room = min(@code.lines[a].limit - a, @code.lines[b].limit - b)
+  known = @last_matches[b - a]
+  var count = if known.from <= a < known.to { min(known.to - a, room) } else { 0 }
+  while count < room and @next_line_matches(a, b, count) { count += 1 }
+  @last_matches[b - a] = Span { from: a, to: a + count }
+  count
+}
+
+fn Matcher.next_line_matches(self, a: Size, b: Size, matched: Size) -> Bool {
+  end = @code.tokens_in(a, matched + 1)
+  if end != @code.tokens_in(b, matched + 1) { return false }
+
+  (origin_a, origin_b) = (@code.lines[a].start, @code.lines[b].start)
+  for offset in @code.tokens_in(a, matched)..end {
+    if @symbol(origin_a, offset) != @symbol(origin_b, offset) { return false }
+  }
+
+  true
+}
+
+fn Matcher.symbol(self, origin: Size, offset: Size) -> Int {
+  symbol = @symbols[origin + offset]
+  if symbol > offset { 0 } else { symbol }
+}

@@ -1,0 +1,43 @@
+import ./family { Family }
+import ./helpers { Sample, code_of, code_of_samples }
+
+test "a match ends at the line where a name would get a second partner" {
+  code = code_of(["a = f(1)\nb = a\nc = a", "x = g('s')\ny = x\nz = y"])
+  var matcher = Matcher.new(code)
+  expect matcher.common_lines(0, 3) == 2
+  expect matcher.common_lines(1, 4) == 1
+  expect matcher.common_lines(2, 5) == 1
+}
+
+test "a match may go further once its first line is left out" {
+  code = code_of(["a\nb + 1\na()", "x\ny + 1\nz()"])
+  var matcher = Matcher.new(code)
+  expect matcher.common_lines(0, 3) == 2
+  expect matcher.common_lines(1, 4) == 2
+}
+
+test "a match ends where the blocks differ" {
+  code = code_of(["if a:\n  b\n  c", "if a:\n  b\nc"])
+  var matcher = Matcher.new(code)
+  expect matcher.common_lines(0, 3) == 2
+}
+
+test "it agrees with the proved check" (samples: List<Sample>) {
+  code = code_of_samples([samples])
+  var matcher = Matcher.new(code)
+  for a in 0..code.lines.size {
+    for b in a + 1..code.lines.size {
+      common = matcher.common_lines(a, b)
+      room = min(code.lines[a].limit - a, code.lines[b].limit - b)
+      for count in 1..=min(room, b - a) {
+        family = Family {
+          starts: [code.lines[a].start, code.lines[b].start],
+          size: code.tokens_in(a, count),
+        }
+
+        expect family.passes_check(code.tokens) == (count <= common)
+        expect (matcher.pattern(a, 0, count) == matcher.pattern(b, 0, count)) == (count <= common)
+      }
+    }
+  }
+}
