@@ -1,0 +1,125 @@
+// Finds the passages that have copies. Each line is indexed by the shortest run of tokens that's
+// long enough to report. Lines with the same run then grow as one group, which splits where its
+// members part, so a thousand copies don't cost a million comparisons.
+import splitmix
+import ./code { Code }
+import ./matcher { Matcher }
+
+// Passages of `count` logical lines that are copies of each other, by their first lines in order.
+pub data Group { firsts: List<Size>, count: Size }
+
+// Returns groups whose members don't overlap, each grown as far as it goes. Most of them are only
+// the tail of another.
+pub fn find_groups(code: Code, min_words: Int) -> List<Group> {
+  var search = Search { code, min_words, matcher: Matcher.new(code) }
+  for _, firsts in search.index() {
+    if firsts.size < 2 { continue }
+    for seed in search.split(firsts, 0) { search.grow(seed) }
+  }
+
+  take search.found
+}
+
+type Search { code: read Code, min_words: Int, matcher: Matcher, found: List<Group> = [] }
+
+// A passage that's a copy of its group's first member for `reach` lines.
+data Member { first: Size, reach: Size }
+
+// Only hashes are kept, to save memory. `split` tells apart any runs that share one.
+fn Search.index(self) -> Map<u64, List<Size>> {
+  var index = Map<u64, List<Size>>()
+  for first in 0..@code.lines.size {
+    count = @next_count(first, 0) else continue
+    var hash: u64 = 0
+    for symbol in @matcher.pattern(first, 0, count) {
+      hash = splitmix.mix(hash +% u64.wrap(symbol))
+    }
+
+    index.get_or_insert(hash, []).push(first)
+  }
+
+  index
+}
+
+// Takes passages that match for `matched` lines, and groups them by what comes next.
+fn Search.split(self, firsts: [Size], matched: Size) -> List<Group> {
+  var groups = Map<List<Int>, Group>()
+  for first in firsts {
+    count = @next_count(first, matched) else continue
+    pattern = @matcher.pattern(first, matched, count)
+    groups.get_or_insert(pattern, Group { firsts: [], count }).firsts.push(first)
+  }
+
+  groups.values().filter(group => group.firsts.size >= 2)
+}
+
+fn Search.grow(edit self, seed: Group) {
+  seed_copies = without_overlaps(seed.firsts, seed.count).size
+  var pending: List<Group> = [seed]
+  while pending.pop() is some(group) {
+    leader = group.firsts[0]
+    var members = List<Member>(), count = group.count
+    for first in group.firsts { members.push(Member { first, reach: @reach(leader, first) }) }
+
+    while members.size >= 2 {
+      common = members.map(member => member.reach).min() else panic("there are members")
+      @propose(members.map(member => member.first), count, common, seed_copies)
+
+      // Those that part from the leader here may still be copies of each other.
+      parting = members.filter(member => member.reach == common)
+      pending.append(@split(parting.map(member => member.first), common))
+      members.retain(member => member.reach > common)
+      count = @next_count(leader, common) else break
+    }
+  }
+}
+
+// Records passages that are copies at every length from `shortest` to `longest` lines.
+fn Search.propose(edit self, firsts: [Size], shortest: Size, longest: Size, seed_copies: Size) {
+  apart = without_overlaps(firsts, shortest)
+
+  // Code that repeats back to back matches itself, shifted by one repeat. Four repeats are best
+  // reported as four copies, and not also as two copies of twice the size.
+  is_made_of_repeats = apart.size < firsts.size and apart.size < seed_copies
+  if apart.size < 2 or is_made_of_repeats { return }
+
+  var count = longest
+  for next in 1..apart.size { count = min(count, apart[next] - apart[next - 1]) }
+  @found.push(Group { count: @trimmed(apart[0], count), firsts: apart })
+}
+
+// Keeps as many passages of `count` lines as fit without overlapping, earliest first.
+fn without_overlaps(firsts: [Size], count: Size) -> List<Size> {
+  var kept = List<Size>(), free_from = 0
+  for first in firsts {
+    if first < free_from { continue }
+    kept.push(first)
+    free_from = first + count
+  }
+
+  kept
+}
+
+fn Search.reach(edit self, leader: Size, first: Size) -> Size {
+  if first == leader { return @trimmed(leader, @code.lines[leader].limit - leader) }
+  @trimmed(leader, @matcher.common_lines(leader, first))
+}
+
+// The fewest lines above `count` that a reported passage starting at `first` can have.
+fn Search.next_count(self, first: Size, count: Size) -> Size? {
+  for longer in count + 1..=@code.lines[first].limit - first {
+    if @code.lines[first + longer - 1].can_end and @code.words_in(first, longer) >= @min_words {
+      return longer
+    }
+  }
+
+  none
+}
+
+// Drops any lines at the end of a passage that it can't end with.
+fn Search.trimmed(self, first: Size, count: Size) -> Size {
+  last = @code.lines[first..first + count].find_last_where(line => line.can_end)
+    else panic("a passage only grows from a line that it can end with")
+
+  last + 1
+}
