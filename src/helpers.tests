@@ -19,6 +19,10 @@ pub table Sample | source: Str {
   function       | "def c(a):\n  'Doc.'\n  a = b\n"
 }
 
+// The plain versions that tests compare with try every pair of passages, so programs are kept
+// short.
+pub type Samples = List<Sample> where it.size <= 24
+
 pub fn code_of_samples(files: [List<Sample>]) -> Code {
   sources = files.map(samples => samples.map(sample => sample.source).join(""))
   code_of(sources.map(source => source[..]))

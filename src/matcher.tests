@@ -1,5 +1,5 @@
 import ./family { Family }
-import ./helpers { Sample, code_of, code_of_samples }
+import ./helpers { Samples, code_of, code_of_samples }
 
 test "a match ends at the line where a name would get a second partner" {
   code = code_of(["a = f(1)\nb = a\nc = a", "x = g('s')\ny = x\nz = y"])
@@ -22,7 +22,7 @@ test "a match ends where the blocks differ" {
   expect matcher.common_lines(0, 3) == 2
 }
 
-test "it agrees with the proved check" (samples: List<Sample>) {
+test "it agrees with the proved check" (samples: Samples) {
   code = code_of_samples([samples])
   var matcher = Matcher.new(code)
   for a in 0..code.lines.size {

@@ -1,0 +1,66 @@
+// Chooses which of the search's groups are reported as families.
+import ./code { Code }
+import ./family { Family, is_sound }
+import ./search { Group }
+
+// Returns the families whose passages have at least `min_words` words, longest passage first.
+pub fn find_families(code: Code, min_words: Int) -> List<Family> {
+  claim every each_family in result { is_sound(code.tokens, each_family) }
+
+  var families = List<Family>()
+  for group in without_redundant(code, search.find_groups(code, min_words)) {
+    found = Family {
+      starts: group.firsts.map(first => code.lines[first].start),
+      size: code.tokens_in(group.firsts[0], group.count),
+    }
+
+    if not found.passes_check(code.tokens) {
+      panic("the search proposed passages that aren't copies")
+    }
+
+    families.push(found)
+  }
+
+  families
+}
+
+fn without_redundant(code: Code, take groups: List<Group>) -> List<Group> {
+  // A group can only be made redundant by one that comes before it in this order.
+  groups.sort_by(
+    group => (-code.words_in(group.firsts[0], group.count), -group.firsts.size, group.firsts[0])
+  )
+
+  var kept = List<Group>()
+  var kept_by_line = List.filled(code.lines.size, List<Size>())
+  for group in take groups {
+    if kept_by_line[group.firsts[0]].any(larger => is_redundant(group, kept[larger])) { continue }
+    for first in group.firsts {
+      for line in first..first + group.count { kept_by_line[line].push(kept.size) }
+    }
+
+    kept.push(group)
+  }
+
+  kept
+}
+
+// Whether `larger` already tells what `group` does. Each of the group's members has to start in a
+// different one of its members, since two in the same one are a match that it doesn't show.
+fn is_redundant(group: Group, larger: Group) -> Bool {
+  var offsets = List<Int>(), previous_holder = -1, runs_into_next = false
+  for first in group.firsts {
+    holder = larger.firsts.partition_point(start => start <= first) - 1
+    if holder == previous_holder or first >= larger.firsts[holder] + larger.count { return false }
+    previous_holder = holder
+    offsets.push(first - larger.firsts[holder])
+    if larger.firsts.get(holder + 1) is some(next) and next < first + group.count {
+      runs_into_next = true
+    }
+  }
+
+  is_contained = offsets.all(offset => offset + group.count <= larger.count)
+
+  // Where copies are back to back, the end of one and the start of the next repeat as well.
+  is_shifted = runs_into_next and offsets.all(offset => offset == offsets[0])
+  is_contained or is_shifted
+}
