@@ -1,0 +1,39 @@
+#!/usr/bin/env python3
+"""Runs the built program on inputs that would take a pairwise search far too long."""
+import os
+import random
+import subprocess
+
+rng = random.Random(1)
+
+
+def passage(line_count):
+    """Lines that don't repeat by chance. Every name starts with `v`."""
+    operators = "+ - * / % & | ^ < >".split()
+    return "".join(
+        f"v{rng.randrange(50)} = v{rng.randrange(50)} {rng.choice(operators)} 1 {rng.choice(operators)} {n}\n"
+        for n in range(line_count)
+    )
+
+
+def check(folder, sources, expected):
+    os.makedirs(folder, exist_ok=True)
+    for number, source in enumerate(sources):
+        with open(f"{folder}/{number}.py", "w") as file:
+            file.write(source)
+
+    output = subprocess.run([os.environ["PROGRAM"], folder], stdout=subprocess.PIPE, check=True, text=True).stdout
+    headings = [line for line in output.splitlines() if line.startswith("Family")]
+    assert headings == [f"Family 1: {expected}"], (folder, headings[:5])
+
+
+long, short = passage(30_000), passage(20)
+check("long", [long, long.replace("v", "w")], "2 copies of 210,000 tokens")
+check("many", [short.replace("v", f"v{n}_") for n in range(2000)], "2000 copies of 140 tokens")
+check("back_to_back", [short * 1000], "1000 copies of 140 tokens")
+check("table", ["".join(f"T[{n}] = {n}\n" for n in range(9000))], "1000 copies of 54 tokens")
+
+# Reading a named pipe would wait forever.
+os.mkdir("pipe")
+os.mkfifo("pipe/waiting.py")
+check("pipe", [short, short], "2 copies of 140 tokens")
