@@ -19,3 +19,21 @@
 4. No copy is missed, and no family is printed that a larger one already contains.
 5. The table shows everything that differs between the copies, and nothing that doesn't.
 6. A file that couldn't be searched is never passed over in silence.
+
+## Other rules
+- A passage's size counts its names, literals, keywords and operators.
+- Attributes and built-ins are names like any other, and share one correspondence with variables.
+- Numbers, strings, `True`, `False` and `None` are literals, and any literal matches any other. An
+  f-string is one literal, so the names inside it are shown but not matched.
+- The blocks within two copies have to agree, but the copies may be indented differently.
+- A passage doesn't end with a decorator, a line that opens a `def` or a `class`, or a lone literal
+  such as a docstring. Nor does it run into a definition that's less indented than its first line.
+- A family is contained in a larger one if each of its members lies in a different member of that
+  one. So a part that has a further copy is reported too, with all of its copies.
+- Code that repeats back to back is reported as single repeats, or as several at a time if one is
+  under the minimum. The same repeats aren't reported again shifted, or in bigger bundles, unless a
+  bundle's copies don't overlap anywhere.
+- The table has one row for each distinct way of varying, at its first use. Local variables are
+  listed too, and literals are compared as they're spelled, so `'a'` differs from `"a"`.
+- A table has at most four copies, and a larger family's goes on below. A value is cut to 32
+  characters, and is marked `(variant N)` if that would make it look like a different value.
