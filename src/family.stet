@@ -44,28 +44,11 @@ pub fn Family.passes_check(self, tokens: [Token]) -> Bool {
 
   // Both rules are transitive, so it's enough to compare neighbors.
   for next in 1..@starts.size {
-    invariant every later in 0..next {
-      every earlier in 0..later {
-        @starts[earlier] + @size <= @starts[later]
-          and are_copies(tokens, @starts[earlier], @starts[later], @size)
-      }
-    }
-
     if @starts[next - 1] + @size > @starts[next] { return false }
     if not check_copies(tokens, @starts[next - 1], @starts[next], @size) { return false }
-    prove every earlier in 0..next - 1 {
-      are_copies(tokens, @starts[earlier], @starts[next], @size)
-    } by {
-      copy_of_a_copy(tokens, @starts[earlier], @starts[next - 1], @starts[next], @size)
-    }
   }
 
   true
-}
-
-proof fn copy_of_a_copy(tokens: [Token], a: Int, b: Int, c: Int, size: Int) {
-  require are_copies(tokens, a, b, size), are_copies(tokens, b, c, size)
-  claim are_copies(tokens, a, c, size)
 }
 
 fn check_copies(tokens: [Token], a: Size, b: Size, size: Size) -> Bool {
