@@ -11,6 +11,7 @@ from stet import Kind, Lexeme, NotPython
 IGNORED = {tokenize.COMMENT, tokenize.NL, tokenize.ENDMARKER}
 LAYOUT = {tokenize.NEWLINE: Kind.newline, tokenize.INDENT: Kind.indent, tokenize.DEDENT: Kind.dedent}
 WORDS = dict.fromkeys(keyword.kwlist, Kind.syntax) | dict.fromkeys(["True", "False", "None"], Kind.literal)
+BRACKETS = dict.fromkeys("([{", 1) | dict.fromkeys(")]}", -1)
 STRING_STARTS = {n for n, name in tokenize.tok_name.items() if name.endswith("STRING_START")}
 STRING_ENDS = {n for n, name in tokenize.tok_name.items() if name.endswith("STRING_END")}
 
@@ -47,12 +48,24 @@ def lexemes(text: str) -> list[Lexeme]:
     # The added line end keeps the last line's tokens from depending on what follows it.
     lines = io.StringIO(text + "\n", newline=None).readlines()
     try:
-        return [lexeme(token) for token in whole_tokens(lines) if token.type not in IGNORED]
+        found = [lexeme(token) for token in whole_tokens(lines) if token.type not in IGNORED]
     except tokenize.TokenError as error:
         reason, (row, _) = error.args
         raise NotPython(min(row, len(lines)), reason)
     except SyntaxError as error:
         raise NotPython(error.lineno or 1, error.msg)
+
+    check_brackets(found)
+    return found
+
+
+def check_brackets(found: list[Lexeme]) -> None:
+    """After a bracket that closes nothing, tokenize gives a token for each blank line or comment."""
+    depth = 0
+    for each in found:
+        depth += BRACKETS.get(each.text, 0)
+        if depth < 0:
+            raise NotPython(each.row, f"unmatched '{each.text}'")
 
 
 def lexeme(token: tokenize.TokenInfo) -> Lexeme:

@@ -60,3 +60,9 @@ test "text that can't be tokenized is refused" {
   expect shown("if x:\n    a\n  b\n") fails NotPython { row: 3, .. }
   expect shown(each("f(", "'''open", "x = \0")) fails NotPython { .. }
 }
+
+test "a bracket that closes nothing is refused, even if a later one evens the count" {
+  (close, open) = each((")", "("), ("]", "["), ("}", "\{"))
+  gap = each("", "\n", "# note\n")
+  expect shown("f(x)\n{close}\na = 1\n{gap}f(a)\n{open}\n") fails NotPython { row: 2, .. }
+}
