@@ -16,6 +16,25 @@ test "names, literals and syntax are told apart" {
     == "if name:x is literal:None : newline indent name:f ( literal:1.5 , literal:'a' ) newline dedent"
 }
 
+test "every form of constant is a literal" {
+  word = each("True", "False", "None", "7", "0x1F", "1e3", "2j", "'a'", `b"a"`, "r'''a'''")
+  expect shown(word) == "literal:{word} newline"
+}
+
+const keywords = """
+  and as assert async await break class continue def del elif else except finally for from global
+  if import in is lambda nonlocal not or pass raise return try while with yield
+  """
+
+test "every other keyword is syntax, and so is an operator" {
+  for word in "{keywords} + ** // -> := ... @".words() { expect shown(word) == "{word} newline" }
+}
+
+test "built-ins and words that are only sometimes keywords are names" {
+  word = each("print", "self", "true", "NONE", "match", "case", "type", "_")
+  expect shown(word) == "name:{word} newline"
+}
+
 test "an empty file has no tokens" { expect shown(each("", "\n\n", "# note")) == "" }
 
 test "comments, blank lines and line ends leave no trace" {
