@@ -24,9 +24,10 @@ def read(source: bytes) -> list[Lexeme]:
         return lexemes(text)
 
     try:
-        found = lexemes(text)
-        if not any("\ufffd" in lexeme.text for lexeme in found):
-            return found
+        # With the file's own replacement characters out of the way, any in a token are bad bytes.
+        probe = lexemes(source.replace("\ufffd".encode(), b"?").decode("utf-8-sig", "replace"))
+        if not any("\ufffd" in lexeme.text for lexeme in probe):
+            return lexemes(text)
     except NotPython:
         pass  # It may read well in its own encoding. If not, the next try reports it.
 

@@ -65,6 +65,11 @@ test "no comment changes how UTF-8 code is read" {
   expect shown(concat(["# {comment} ", [0xff], "\né = 'ü'"])) == "name:é = literal:'ü' newline"
 }
 
+test "nor does one where the code holds a real replacement character" {
+  expect shown(concat(["# coding: latin-1\né = '\u{fffd}'  # ", [0xff]]))
+    == "name:é = literal:'\u{fffd}' newline"
+}
+
 test "other code is read as its coding line says" {
   expect shown(concat(["# coding: latin-1\ncaf", [0xe9]])) == "name:café newline"
 }
