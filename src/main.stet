@@ -21,6 +21,8 @@ Options is cli.Cli { folder as "FOLDER", min_tokens as "-m --min-tokens N" }
 
 // Adds the Python files below `folder`. Returns a line for each thing that it had to skip.
 fn read_folder(folder: Path, edit found: Corpus) -> List<LogLine> {
+  claim if succeeds and (io.read failed _ or Corpus.add failed _) { not result.is_empty() }
+
   var problems = List<LogLine>()
   entries =
     io.walk(folder, below => not is_hidden(below), on_failure: (_, e) => problems.push("{e}"))
@@ -41,6 +43,12 @@ fn read_folder(folder: Path, edit found: Corpus) -> List<LogLine> {
 fn is_hidden(path: Str) -> Bool { path.starts_with(".") or path.contains("/.") }
 
 fn main() -> u8 {
+  // A script that sees 0 or 1 has the whole report, and one that sees 0 has it for every file.
+  claim if result != 2 { io.write_stdout returned _ }
+  claim if result == 0 {
+    every read_folder(_, _) returned skipped { skipped.is_empty() }
+  }
+
   options = cli.read<Options>("copied-blocks") catch e { return cli.report(e) }
   var found = Corpus.new()
   problems = read_folder(options.folder.path(), edit found) catch e {

@@ -91,3 +91,10 @@ test "a wrong command line gives no report" {
   expect run(each("", "missing", "shop/orders.py", "shop -m 0", "shop -m few")) == 2
   expect Stdout.out == "" and not Log.lines.is_empty()
 }
+
+test "a report that can't be written is an error, whether or not a file was skipped" {
+  if each(false, true) { Fs.write_file("shop/broken.py", "f(") }
+  Stdout.write_unbuffered.answer_next(each(:failed(:full), :failed(:closed), :torn(1)))
+  expect run("shop -m 10") == 2
+  expect Log.lines.any(line => line.starts_with("copied-blocks: the report is incomplete: "))
+}
