@@ -32,6 +32,17 @@ test "a passage can't run out of one definition and into another" {
   expect code_of([source]).lines.map(line => line.limit) == [9, 7, 3, 7, 7, 7, 9, 9, 9]
 }
 
+test "every kind of definition stops a passage, and other blocks don't" {
+  head = each("class A:", "class A: pass", "def f():", "def f(): pass", "async def f():", "@cached")
+  expect code_of(["if a:\n  b\n{head}\nc"]).lines[1].limit == 2
+  expect code_of(["if a:\n  b\n{each("else:", "async for a in b:", "async")}\nc"]).lines[1].limit
+    == 4
+}
+
+test "a passage can't end with the head of a class, unless its body is on that line" {
+  expect code_of(["class A(B):\n  class C: pass"]).lines.map(line => line.can_end) == [false, true]
+}
+
 test "a passage can't end with the head of a definition" {
   source = """
     @cached

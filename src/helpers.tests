@@ -17,13 +17,15 @@ pub table Sample | source: Str {
   branch         | "if a:\n  b = c\n"
   long_branch    | "if b:\n  a = c\n  a = b\n"
   function       | "def c(a):\n  'Doc.'\n  a = b\n"
+  class_body     | "class a:\n  a = b\n"
+  method         | "  def c(a):\n    a = b\n"
+  decorated      | "@b\nasync def c(a):\n  a = b\n"
+  one_liner      | "def c(a): a = b\n"
+  async_block    | "async with a:\n  None\n"
 }
 
 // The plain versions that tests compare with try every pair of passages, so programs are kept
 // short.
 pub type Samples = List<Sample> where it.size <= 24
 
-pub fn code_of_samples(files: [List<Sample>]) -> Code {
-  sources = files.map(samples => samples.map(sample => sample.source).join(""))
-  code_of(sources.map(source => source[..]))
-}
+pub fn source_of(samples: [Sample]) -> Text { samples.map(sample => sample.source).join("") }

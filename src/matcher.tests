@@ -1,5 +1,5 @@
 import ./family { Family }
-import ./helpers { Samples, code_of, code_of_samples }
+import ./helpers { Samples, code_of, source_of }
 
 test "a match ends at the line where a name would get a second partner" {
   code = code_of(["a = f(1)\nb = a\nc = a", "x = g('s')\ny = x\nz = y"])
@@ -23,7 +23,7 @@ test "a match ends where the blocks differ" {
 }
 
 test "it agrees with the proved check" (samples: Samples) {
-  code = code_of_samples([samples])
+  code = code_of([source_of(samples)])
   var matcher = Matcher.new(code)
   for a in 0..code.lines.size {
     for b in a + 1..code.lines.size {

@@ -1,4 +1,4 @@
-import ./helpers { Samples }
+import ./helpers { Samples, source_of }
 import ./selection
 
 fn corpus_of(files: [(Str, Str)]) -> Corpus {
@@ -66,7 +66,7 @@ table Filler       | source: Str {
 }
 
 test "comments and blank lines never change the copies" (samples: Samples, fillers: List<Filler>) {
-  plain = (samples + samples).map(sample => sample.source).join("").replace("(", "(\n")
+  plain = source_of(samples + samples).replace("(", "(\n")
   var commented = ""
   for at, line in ("\n" + plain).lines() {
     commented.add(line + (fillers.get(at % (fillers.size + 1)) else Filler.nothing).source)

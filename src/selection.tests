@@ -1,4 +1,5 @@
-import ./helpers { Samples, code_of, code_of_samples }
+import ./helpers { Samples, code_of, source_of }
+import ./plain { Program }
 
 fn chosen(files: [Str], min_words: Int) -> List<Group> {
   code = code_of(files)
@@ -40,76 +41,55 @@ test "functions that are back to back aren't shifted by a like ending above them
 
 type MinWords = Int where 1 <= it <= 14
 
-// Each set of passages that are alike once their names are numbered in order of first use.
-fn all_copies(code: Code, min_words: Int) -> List<Family> {
-  var classes = Map<List<Text>, Family>()
-  for first, line in code.lines {
-    for last in code.lines[first..line.limit] {
-      var names = List<Size>(), shape = List<Text>(), words = 0
-      for token in code.tokens[line.start..last.end] {
-        if token.kind is :name | :literal | :syntax { words += 1 }
-        if token.kind == :name { names.push_unique(token.spelling) }
-        shape.push(match token.kind {
-          :name => "name {names.find(token.spelling) else -1}"
-          :syntax => code.texts[token.spelling]
-          else => "{token.kind.name}"
-        })
-      }
-
-      if words < min_words or not last.can_end { continue }
-      classes.get_or_insert(shape, Family { starts: [], size: shape.size }).starts.push(line.start)
-    }
-  }
-
-  classes.values().filter(class => class.starts.size >= 2)
-}
-
-// Whether each member of `inner` has its first `size` tokens in a different member of `outer`.
-fn lies_in(inner: Family, size: Int, outer: Family) -> Bool {
-  holders = inner.starts.filter_map(
-    start => outer.starts.first_where(
-      holder => holder <= start and start + size <= holder + outer.size
+// Whether each member of `inner` has its first `count` lines in a different member of `outer`.
+fn lies_in(inner: Group, count: Int, outer: Group) -> Bool {
+  holders = inner.firsts.filter_map(
+    first => outer.firsts.first_where(
+      holder => holder <= first and first + count <= holder + outer.count
     )
   )
 
-  Set.of(holders).size == inner.starts.size
+  Set.of(holders).size == inner.firsts.size
 }
 
-fn has_overlap(found: Family) -> Bool {
-  found.starts.any(a => found.starts.any(b => a < b < a + found.size))
+fn has_overlap(group: Group) -> Bool {
+  group.firsts.any(a => group.firsts.any(b => a < b < a + group.count))
 }
 
 // Whether a member of `inner` starts in one member of `outer` and runs on into another.
-fn straddles(inner: Family, outer: Family) -> Bool {
-  inner.starts.any(
-    start => outer.starts.count(other => start < other + outer.size and other < start + inner.size)
-      >= 2
+fn straddles(inner: Group, outer: Group) -> Bool {
+  inner.firsts.any(
+    first => outer.firsts.count(
+      other => first < other + outer.count and other < first + inner.count
+    ) >= 2
   )
 }
 
-fn expect_complete(code: Code, min_words: Int) {
-  families = find_families(code, min_words)
-  classes = all_copies(code, min_words)
+fn expect_complete(files: [Text], min_words: Int) {
+  program = Program.new(files)
+  code = code_of(files.map(source => source[..]))
+  families = find_families(code, min_words).map(found => program.lines_of(found))
+  classes = program.classes(min_words).map(class => copy class.all)
   for at, found in families {
     expect classes.any(
-      class => class.size == found.size and found.starts.all(start => class.starts.has(start))
+      class => class.count == found.count and found.firsts.all(first => class.firsts.has(first))
     )
     for other_at, other in families {
-      expect other_at == at or not lies_in(found, found.size, other)
+      expect other_at == at or not lies_in(found, found.count, other)
     }
   }
 
   for class in classes {
     if has_overlap(class) {
       // Repeats may be cut up in another way, but they're still pointed out.
-      if class.starts[0] + class.size <= class.starts[class.starts.size - 1] {
+      if class.firsts[0] + class.count <= class.firsts[class.firsts.size - 1] {
         expect families.any(
-          found => lies_in(Family { ..class, starts: [class.starts[0]] }, 1, found)
+          found => lies_in(Group { ..class, firsts: [class.firsts[0]] }, 1, found)
         )
       }
     } else {
       expect families.any(
-        found => lies_in(class, class.size, found)
+        found => lies_in(class, class.count, found)
           or (lies_in(class, 1, found) and straddles(class, found))
       )
     }
@@ -122,7 +102,7 @@ test "nothing is missed, made up or repeated" (
   last: Samples,
   min_words: MinWords,
 ) {
-  expect_complete(code_of_samples([first + pasted, pasted + last]), min_words)
+  expect_complete([source_of(first + pasted), source_of(pasted + last)], min_words)
 }
 
 test "nor is it in any short program of three kinds of line" {
@@ -130,7 +110,6 @@ test "nor is it in any short program of three kinds of line" {
   lines = ["a = a\n", "a = b\n", "pass\n"]
   for number in 0..3.pow(7) {
     source = List.filled_by(7, place => lines[number / 3.pow(place) % 3]).join("")
-    code = code_of([source])
-    for min_words in [1, 4, 7] { expect_complete(code, min_words) }
+    for min_words in [1, 4, 7] { expect_complete([source], min_words) }
   }
 }
