@@ -54,7 +54,7 @@ fn Search.split(self, firsts: [Size], matched: Size) -> List<Group> {
 }
 
 fn Search.grow(edit self, seed: Group) {
-  seed_copies = without_overlaps(seed.firsts, seed.count).size
+  seed_apart = without_overlaps(seed.firsts, seed.count)
   var pending: List<Group> = [seed]
   while pending.pop() is some(group) {
     leader = group.firsts[0]
@@ -63,7 +63,7 @@ fn Search.grow(edit self, seed: Group) {
 
     while members.size >= 2 {
       common = members.map(member => member.reach).min() else panic("there are members")
-      @propose(members.map(member => member.first), count, common, seed_copies)
+      @propose(members.map(member => member.first), count, common, seed_apart)
 
       // Those that part from the leader here may still be copies of each other.
       parting = members.filter(member => member.reach == common)
@@ -75,12 +75,13 @@ fn Search.grow(edit self, seed: Group) {
 }
 
 // Records passages that are copies at every length from `shortest` to `longest` lines.
-fn Search.propose(edit self, firsts: [Size], shortest: Size, longest: Size, seed_copies: Size) {
+fn Search.propose(edit self, firsts: [Size], shortest: Size, longest: Size, seed_apart: [Size]) {
   apart = without_overlaps(firsts, shortest)
 
   // Code that repeats back to back matches itself, shifted by one repeat. Four repeats are best
-  // reported as four copies, and not also as two copies of twice the size.
-  is_made_of_repeats = apart.size < firsts.size and apart.size < seed_copies
+  // reported as four copies, and not also as two copies of twice the size. So passages that overlap
+  // only grow for as long as they can be cut where the seed's were.
+  is_made_of_repeats = apart.size < firsts.size and apart != seed_apart
   if apart.size < 2 or is_made_of_repeats { return }
 
   var count = longest

@@ -32,6 +32,19 @@ test "copies that are back to back make one family" {
     == [Group { firsts: List.filled_by(copies, number => Size(3 * number)), count: 3 }]
 }
 
+test "a run of short repeats is one family, of the smallest bundles that are long enough" {
+  lines = ["a = 1\n", "a += 1\n", "a < 1\n"].first_items(each(1..=3))
+  repeats = each(1..=14)
+  code = code_of([lines.join("").repeat(repeats)])
+  for min_lines in 1..=8 {
+    bundle = min_lines.ceil_div(lines.size)
+    count = bundle * lines.size
+    run = Group { firsts: List.filled_by(repeats / bundle, number => Size(count * number)), count }
+    expected: List<Group> = if run.firsts.size >= 2 { [run] } else { [] }
+    expect without_redundant(code, search.find_groups(code, 3 * min_lines)) == expected
+  }
+}
+
 test "functions that are back to back aren't shifted by a like ending above them" {
   source = "def e():\n  return a\n" + "def f(a):\n  a += 1\n  return a\n".repeat(3)
   expect chosen([source], 8) == [Group { firsts: [2, 5, 8], count: 3 }]

@@ -32,6 +32,7 @@ check("long", [long, long.replace("v", "w")], "2 copies of 210,000 tokens")
 check("many", [short.replace("v", f"v{n}_") for n in range(2000)], "2000 copies of 140 tokens")
 check("back_to_back", [short * 1000], "1000 copies of 140 tokens")
 check("table", ["".join(f"T[{n}] = {n}\n" for n in range(9000))], "1000 copies of 54 tokens")
+check("short_table", ["".join(f"T[{n}] = {n}\n" for n in range(26))], "2 copies of 54 tokens")
 
 # Reading a named pipe would wait forever.
 os.mkdir("pipe")
