@@ -10,6 +10,9 @@
   match, but adding one to a single copy splits the match there.
 - **Is a `# coding:` line a comment?** It's ignored if the code is valid UTF-8. Otherwise it says how
   to read the file, so changing it there can change the result.
+- **May repeats be reported twice, so that no copy is missed?** Here they may. They're reported again
+  shifted if that's what leads to a copy beyond their run, or if a run that stops partway through a
+  repeat has room for one more copy of a shorter passage.
 
 ## Rules that must always hold
 1. Within a match, each name corresponds to exactly one name in the other copy, and only names and
@@ -33,7 +36,10 @@
   one. So a part that has a further copy is reported too, with all of its copies.
 - Code that repeats back to back is reported as single repeats, or as several at a time if one is
   under the minimum. The same repeats aren't reported again shifted, or in bigger bundles, unless a
-  bundle's copies don't overlap anywhere.
+  bundle's copies don't overlap anywhere. The lines left over at the end of a run aren't listed if
+  they're under the minimum.
+- Of two copies that overlap, only the earlier is listed. But any two copies that don't overlap each
+  other are connected: some family has one member in or across each of them.
 - The table has one row for each distinct way of varying, at its first use. Local variables are
   listed too, and literals are compared as they're spelled, so `'a'` differs from `"a"`.
 - A table has at most four copies, and a larger family's goes on below. A value is cut to 32

@@ -6,7 +6,11 @@ import ./code { Code }
 import ./matcher { Matcher }
 
 // Passages of `count` logical lines that are copies of each other, by their first lines in order.
-pub data Group { firsts: List<Size>, count: Size }
+pub data Group {
+  firsts: List<Size>,
+  count: Size,
+  overlapped: List<Size> = [],  // further copies, which are left out because they start in a member
+}
 
 // Returns groups whose members don't overlap, each grown as far as it goes. Most of them are only
 // the tail of another.
@@ -86,7 +90,9 @@ fn Search.propose(edit self, firsts: [Size], shortest: Size, longest: Size, seed
 
   var count = longest
   for next in 1..apart.size { count = min(count, apart[next] - apart[next - 1]) }
-  @found.push(Group { count: @trimmed(apart[0], count), firsts: apart })
+  overlapped =
+    firsts.filter(first => apart[apart.partition_point(kept => kept <= first) - 1] != first)
+  @found.push(Group { count: @trimmed(apart[0], count), firsts: apart, overlapped })
 }
 
 // Keeps as many passages of `count` lines as fit without overlapping, earliest first.

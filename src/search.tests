@@ -31,7 +31,8 @@ test "repeats that are back to back stop where the next one starts" {
 }
 
 test "short repeats are taken several at a time" {
-  expect groups(["a = 1\n".repeat(9)], 7) == [Group { firsts: [0, 3, 6], count: 3 }]
+  expect groups(["a = 1\n".repeat(9)], 7)
+    == [Group { firsts: [0, 3, 6], count: 3, overlapped: [1, 2, 4, 5] }]
 }
 
 test "a run isn't matched with itself" { expect groups(["a = 1\n".repeat(5)], 7).is_empty() }

@@ -47,20 +47,26 @@ fn without_redundant(code: Code, take groups: List<Group>) -> List<Group> {
 // Whether `larger` already tells what `group` does. Each of the group's members has to start in a
 // different one of its members, since two in the same one are a match that it doesn't show.
 fn is_redundant(group: Group, larger: Group) -> Bool {
-  var offsets = List<Int>(), previous_holder = -1, runs_into_next = false
+  var offsets = List<Int>(), previous_holder = -1, is_in_run = false
   for first in group.firsts {
-    holder = larger.firsts.partition_point(start => start <= first) - 1
-    if holder == previous_holder or first >= larger.firsts[holder] + larger.count { return false }
+    holder = holder_of(first, larger) else return false
+    if holder == previous_holder { return false }
     previous_holder = holder
     offsets.push(first - larger.firsts[holder])
-    if larger.firsts.get(holder + 1) is some(next) and next < first + group.count {
-      runs_into_next = true
-    }
+    if larger.firsts.get(holder + 1) == larger.firsts[holder] + larger.count { is_in_run = true }
   }
 
-  is_contained = offsets.all(offset => offset + group.count <= larger.count)
+  if offsets.all(offset => offset + group.count <= larger.count) { return true }
 
-  // Where copies are back to back, the end of one and the start of the next repeat as well.
-  is_shifted = runs_into_next and offsets.all(offset => offset == offsets[0])
-  is_contained or is_shifted
+  // Where copies are back to back, the end of one and the start of the next repeat as well. But the
+  // group also stands for the copies that it overlaps, and one of those may be beyond the run.
+  is_in_run
+    and offsets.all(offset => offset == offsets[0])
+    and group.overlapped.all(first => holder_of(first, larger) is not none)
+}
+
+// Finds the member of `group` that `line` is in.
+fn holder_of(line: Size, group: Group) -> Size? {
+  member = try Size.of(group.firsts.partition_point(first => first <= line) - 1)
+  if line < group.firsts[member] + group.count { member } else { none }
 }

@@ -1,9 +1,12 @@
-import ./helpers { Samples, code_of, source_of }
+import ./helpers { Sample, Samples, code_of, source_of }
 import ./plain { Program }
 
-fn chosen(files: [Str], min_words: Int) -> List<Group> {
-  code = code_of(files)
+fn chosen(files: [Str], min_words: Int) -> List<Group> { chosen_in(code_of(files), min_words) }
+
+// Leaves out the overlapped copies, which aren't reported.
+fn chosen_in(code: Code, min_words: Int) -> List<Group> {
   without_redundant(code, search.find_groups(code, min_words))
+    .map(group => Group { ..group, overlapped: [] })
 }
 
 test "matches inside a larger one are discarded" {
@@ -41,7 +44,7 @@ test "a run of short repeats is one family, of the smallest bundles that are lon
     count = bundle * lines.size
     run = Group { firsts: List.filled_by(repeats / bundle, number => Size(count * number)), count }
     expected: List<Group> = if run.firsts.size >= 2 { [run] } else { [] }
-    expect without_redundant(code, search.find_groups(code, 3 * min_lines)) == expected
+    expect chosen_in(code, 3 * min_lines) == expected
   }
 }
 
@@ -50,32 +53,60 @@ test "functions that are back to back aren't shifted by a like ending above them
   expect chosen([source], 8) == [Group { firsts: [2, 5, 8], count: 3 }]
 }
 
+test "a copy that's beyond a run isn't lost with a shift of that run" {
+  (a, b) = ("f(1)\n", "del x, y\n")
+  expect chosen([[a, a, b, a, a, b, a, b, a].join("")], 12)
+    == [Group { firsts: [0, 3], count: 3 }, Group { firsts: [1, 4], count: 3 }]
+}
+
+test "copies with a line between them aren't a run, so a match across that line is kept" {
+  expect chosen(["pass\ndel c\nraise\ndel a\npass\ndel a\nraise\ndel a\npass"], 3)
+    == [Group { firsts: [0, 4], count: 3 }, Group { firsts: [2, 6], count: 3 }]
+}
+
+test "a match that starts at different places in the repeats isn't a shift of them" {
+  (a, b) = ("f(1)\n", "del x, y\n")
+  expect chosen([[a, b, b, a, b, b, b, a].join("")], 12)
+    == [Group { firsts: [0, 3], count: 3 }, Group { firsts: [1, 5], count: 3 }]
+}
+
 // The rest of this file compares the families with a search that tries every passage.
 
 type MinWords = Int where 1 <= it <= 14
 
-// Whether each member of `inner` has its first `count` lines in a different member of `outer`.
-fn lies_in(inner: Group, count: Int, outer: Group) -> Bool {
-  holders = inner.firsts.filter_map(
-    first => outer.firsts.first_where(
-      holder => holder <= first and first + count <= holder + outer.count
-    )
-  )
+// How far each member of `inner` starts into a member of `outer`, if each has one to itself.
+fn offsets_in(inner: Group, outer: Group) -> List<Int>? {
+  var holders = Set<Size>(), offsets = List<Int>()
+  for first in inner.firsts {
+    holder = try outer.firsts.first_where(holder => holder <= first < holder + outer.count)
+    holders.add(holder)
+    offsets.push(first - holder)
+  }
 
-  Set.of(holders).size == inner.firsts.size
+  if holders.size == inner.firsts.size { offsets } else { none }
+}
+
+fn lies_in(inner: Group, outer: Group) -> Bool {
+  offsets = offsets_in(inner, outer) else return false
+  offsets.all(offset => offset + inner.count <= outer.count)
+}
+
+// Whether `inner` is the repeats of `outer` again, all moved down by the same number of lines.
+fn is_shift_of(inner: Group, outer: Group) -> Bool {
+  offsets = offsets_in(inner, outer) else return false
+  is_in_run = inner.firsts.any(first => outer.firsts.has(first - offsets[0] + outer.count))
+  Set.of(offsets).size == 1 and is_in_run and inner.count <= outer.count
 }
 
 fn has_overlap(group: Group) -> Bool {
   group.firsts.any(a => group.firsts.any(b => a < b < a + group.count))
 }
 
-// Whether a member of `inner` starts in one member of `outer` and runs on into another.
-fn straddles(inner: Group, outer: Group) -> Bool {
-  inner.firsts.any(
-    first => outer.firsts.count(
-      other => first < other + outer.count and other < first + inner.count
-    ) >= 2
-  )
+// Whether one member of `found` has some of the `count` lines at `a`, and another some at `b`.
+fn connects(found: Group, a: Size, b: Size, count: Size) -> Bool {
+  at_a = found.firsts.find_where(first => first < a + count and a < first + found.count)
+  at_b = found.firsts.find_last_where(first => first < b + count and b < first + found.count)
+  at_a is some(earlier) and at_b is some(later) and earlier < later
 }
 
 fn expect_complete(files: [Text], min_words: Int) {
@@ -87,24 +118,24 @@ fn expect_complete(files: [Text], min_words: Int) {
     expect classes.any(
       class => class.count == found.count and found.firsts.all(first => class.firsts.has(first))
     )
-    for other_at, other in families {
-      expect other_at == at or not lies_in(found, found.count, other)
-    }
+    for other_at, other in families { expect other_at == at or not lies_in(found, other) }
   }
 
   for class in classes {
-    if has_overlap(class) {
-      // Repeats may be cut up in another way, but they're still pointed out.
-      if class.firsts[0] + class.count <= class.firsts[class.firsts.size - 1] {
-        expect families.any(
-          found => lies_in(Group { ..class, firsts: [class.firsts[0]] }, 1, found)
-        )
+    if not has_overlap(class) {
+      expect families.any(found => lies_in(class, found) or is_shift_of(class, found))
+    }
+
+    // However repeats are cut up, someone who mends a bug in one copy is led to each other copy.
+    for a in class.firsts {
+      for b in class.firsts.filter(b => a + class.count <= b) {
+        expect families.any(found => connects(found, a, b, class.count))
       }
-    } else {
-      expect families.any(
-        found => lies_in(class, class.count, found)
-          or (lies_in(class, 1, found) and straddles(class, found))
-      )
+    }
+
+    // The first copy is always shown from its start.
+    if class.firsts[0] + class.count <= class.firsts[class.firsts.size - 1] {
+      expect families.any(found => lies_in(Group { firsts: [class.firsts[0]], count: 1 }, found))
     }
   }
 }
@@ -125,4 +156,39 @@ test "nor is it in any short program of three kinds of line" {
     source = List.filled_by(7, place => lines[number / 3.pow(place) % 3]).join("")
     for min_words in [1, 4, 7] { expect_complete([source], min_words) }
   }
+}
+
+test "nor in any program of two kinds of line, where nearly every copy overlaps another" {
+  set_time_limit(120s)
+  lines = ["pass\n", "raise\n"]
+  for number in 0..2.pow(10) {
+    source = List.filled_by(11, place => lines[number / 2.pow(place) % 2]).join("")
+    for min_words in 2..=4 { expect_complete([source], min_words) }
+  }
+}
+
+// Some of a passage that repeats without end, and perhaps some other code after it.
+data Stretch { skipped: Short, size: Long, after: Sample? }
+type Short = Int where 0 <= it <= 3
+type Long = Int where 1 <= it <= 10
+type Stretches = List<Stretch> where it.size <= 3
+type Repeat = List<Sample> where 1 <= it.size <= 4
+
+fn source_of_runs(repeat: Repeat, stretches: Stretches) -> Text {
+  var samples = List<Sample>()
+  for stretch in stretches {
+    for at in 0..stretch.size { samples.push(repeat[(stretch.skipped + at) % repeat.size]) }
+    if stretch.after is some(other) { samples.push(other) }
+  }
+
+  source_of(samples)
+}
+
+test "nor where runs of repeats start and stop partway through one" (
+  repeat: Repeat,
+  first: Stretches,
+  second: Stretches,
+  min_words: MinWords,
+) {
+  expect_complete([source_of_runs(repeat, first), source_of_runs(repeat, second)], min_words)
 }
