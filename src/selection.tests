@@ -1,5 +1,5 @@
 import ./helpers { Sample, Samples, code_of, source_of }
-import ./plain { Program }
+import ./plain { Class, Program }
 
 fn chosen(files: [Str], min_words: Int) -> List<Group> { chosen_in(code_of(files), min_words) }
 
@@ -109,11 +109,63 @@ fn connects(found: Group, a: Size, b: Size, count: Size) -> Bool {
   at_a is some(earlier) and at_b is some(later) and earlier < later
 }
 
+// Takes the copies in order, and leaves out any that overlaps the last one taken.
+fn earliest_apart(class: Group) -> Group {
+  var apart = Group { firsts: [], count: class.count }
+  for first in class.firsts {
+    is_free = apart.firsts.all(taken => taken + class.count <= first)
+    if is_free { apart.firsts.push(first) } else { apart.overlapped.push(first) }
+  }
+
+  apart
+}
+
+// The families that NOTES.md asks for, in order.
+fn expected_families(classes: [Class]) -> List<Group> {
+  var candidates = List<Class>()
+  for class in classes {
+    apart = earliest_apart(class.all)
+    shortest = classes
+        .filter(other => other.all.firsts.has(class.all.firsts[0]))
+        .min_by(other => other.all.count)
+      else panic("the class itself is among them")
+
+    is_bigger_bundle =
+      has_overlap(class.all) and apart.firsts != earliest_apart(shortest.all).firsts
+    if apart.firsts.size >= 2 and not is_bigger_bundle {
+      candidates.push(Class { ..class, all: apart })
+    }
+  }
+
+  var families = List<Group>()
+  for Class { all: group, .. } in candidates.sorted_by(
+    class => (-class.words, -class.all.firsts.size, class.all.firsts[0])
+  ) {
+    if families.any(found => lies_in(group, found)) { continue }
+    if families.any(
+      found => is_shift_of(group, found)
+        and group.overlapped.all(first => lies_in(Group { firsts: [first], count: 1 }, found))
+    ) {
+      continue
+    }
+
+    families.push(Group { ..group, overlapped: [] })
+  }
+
+  families
+}
+
 fn expect_complete(files: [Text], min_words: Int) {
   program = Program.new(files)
   code = code_of(files.map(source => source[..]))
   families = find_families(code, min_words).map(found => program.lines_of(found))
-  classes = program.classes(min_words).map(class => copy class.all)
+  classes = program.classes(min_words)
+  expect families == expected_families(classes)
+  expect_no_harm(families, classes.map(class => copy class.all))
+}
+
+// What has to hold however the finer rules are drawn.
+fn expect_no_harm(families: [Group], classes: [Group]) {
   for at, found in families {
     expect classes.any(
       class => class.count == found.count and found.firsts.all(first => class.firsts.has(first))
