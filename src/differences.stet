@@ -36,13 +36,41 @@ pub fn find_differences(tokens: [Token], family: Family) -> List<Difference> {
       and is_spelled_at(tokens, family, found.offset, found.spellings)
   }
 
-  var first_offsets = Map<List<Size>, Size>()
-  for offset in 0..family.size {
-    spellings = family.starts.map(start => tokens[start + offset].spelling)
-    if spellings.any(spelling => spelling != spellings[0]) and not first_offsets.has(spellings) {
-      first_offsets[spellings] = offset
+  // No row is repeated, and they're in order.
+  claim every later in 0..result.size {
+    every earlier in 0..later {
+      result[earlier].spellings != result[later].spellings
+        and result[earlier].offset < result[later].offset
     }
   }
 
-  first_offsets.map((spellings, offset) => Difference { offset, spellings })
+  // Each is at its first use.
+  claim every found in result {
+    every offset in 0..found.offset { not is_spelled_at(tokens, family, offset, found.spellings) }
+  }
+
+  var differences = List<Difference>(), seen = Set<List<Size>>()
+  for offset in 0..family.size {
+    invariant every found in differences { found.offset < offset and seen.has(found.spellings) }
+    invariant every spellings in seen {
+      any found in differences { found.spellings == spellings }
+    }
+
+    invariant every at in 0..offset {
+      if varies_at(tokens, family, at) {
+        any found in differences {
+          found.offset <= at and is_spelled_at(tokens, family, at, found.spellings)
+        }
+      }
+    }
+
+    spellings = family.starts.map(start => tokens[start + offset].spelling)
+    prove is_spelled_at(tokens, family, offset, spellings)
+    if spellings.any(spelling => spelling != spellings[0]) and not seen.has(spellings) {
+      seen.add(spellings)
+      differences.push(Difference { offset, spellings })
+    }
+  }
+
+  differences
 }
