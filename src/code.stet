@@ -2,7 +2,7 @@
 // no line numbers, which are the only trace that comments and blank lines leave.
 import ./tokenizer { Kind, Lexeme }
 
-// Two tokens have the same `spelling` exactly when they have the same text.
+// `spelling` numbers the token's text.
 pub data Token { kind: Kind, spelling: Size }
 
 // A logical line. The indents and dedents between two lines belong to neither, so a passage can
@@ -22,13 +22,39 @@ pub type Code {
   pub readonly texts: List<Text> = [],  // by spelling
   spellings: Map<Text, Size> = Map(),
 }
+  claim every token in @tokens { token.spelling < @texts.size }
+  claim every spelling, text in @texts { @spellings.get(text) == spelling }
+  claim every text, spelling in @spellings { spelling < @texts.size and @texts[spelling] == text }
+
+  // Two tokens have the same spelling exactly when they have the same text.
+  claim every a in @tokens {
+    every b in @tokens {
+      (a.spelling == b.spelling) == (@texts[a.spelling] == @texts[b.spelling])
+    }
+  }
 
 pub fn Code.new() -> Code { Code {} }
 
 // Adds one token for each lexeme.
 pub fn Code.add_file(edit self, lexemes: [Lexeme]) {
+  claim @tokens.size == (old @tokens).size + lexemes.size
+  claim every at, lexeme in lexemes {
+    token = @tokens[(old @tokens).size + at]
+    token.kind == lexeme.kind and @texts[token.spelling] == lexeme.text
+  }
+
+  // The earlier files' tokens keep their texts.
+  claim (old @tokens).is_prefix_of(@tokens) and (old @texts).is_prefix_of(@texts)
+
   offset = @tokens.size
-  for lexeme in lexemes {
+  for done, lexeme in lexemes {
+    invariant @tokens.size == offset + done
+    invariant (old @tokens).is_prefix_of(@tokens) and (old @texts).is_prefix_of(@texts)
+    invariant every at in 0..done {
+      @tokens[offset + at].kind == lexemes[at].kind
+        and @texts[@tokens[offset + at].spelling] == lexemes[at].text
+    }
+
     spelling = @spelling_of(lexeme.text)
     @tokens.push(Token { kind: lexeme.kind, spelling })
   }
@@ -63,6 +89,9 @@ pub fn Code.tokens_in(self, first: Size, count: Size) -> Size {
 }
 
 fn Code.spelling_of(edit self, text: Str) -> Size {
+  claim result < @texts.size and @texts[result] == text
+  claim (old @texts).is_prefix_of(@texts)
+
   if @spellings.get(text) is some(known) { return known }
   @spellings[text] = @texts.size
   @texts.push(text)
