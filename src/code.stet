@@ -19,9 +19,12 @@ pub data Line {
 pub type Code {
   pub readonly tokens: List<Token> = [],
   pub readonly lines: List<Line> = [],
-  pub readonly texts: List<Text> = [],  // by spelling
+  pub readonly texts: List<Text> = [],        // by spelling
+  pub readonly file_starts: List<Size> = [],  // each file's first token
   spellings: Map<Text, Size> = Map(),
 }
+  claim @file_starts.is_sorted() and every start in @file_starts { start <= @tokens.size }
+  claim @tokens.is_empty() or @file_starts.first() == 0
   claim every token in @tokens { token.spelling < @texts.size }
   claim every spelling, text in @texts { @spellings.get(text) == spelling }
   claim every text, spelling in @spellings { spelling < @texts.size and @texts[spelling] == text }
@@ -37,6 +40,7 @@ pub fn Code.new() -> Code { Code {} }
 
 // Adds one token for each lexeme.
 pub fn Code.add_file(edit self, lexemes: [Lexeme]) {
+  claim @file_starts == old @file_starts + [(old @tokens).size]
   claim @tokens.size == (old @tokens).size + lexemes.size
   claim every at, lexeme in lexemes {
     token = @tokens[(old @tokens).size + at]
@@ -47,6 +51,7 @@ pub fn Code.add_file(edit self, lexemes: [Lexeme]) {
   claim (old @tokens).is_prefix_of(@tokens) and (old @texts).is_prefix_of(@texts)
 
   offset = @tokens.size
+  @file_starts.push(offset)
   for done, lexeme in lexemes {
     invariant @tokens.size == offset + done
     invariant (old @tokens).is_prefix_of(@tokens) and (old @texts).is_prefix_of(@texts)
@@ -73,6 +78,15 @@ pub fn Code.add_file(edit self, lexemes: [Lexeme]) {
       limit: first_line + limits[at],
     })
   }
+}
+
+// The number of the file that `token` came from.
+pub fn Code.file_of(self, token: Size) -> Size {
+  require token < @tokens.size
+  claim result < @file_starts.size
+  claim every file, start in @file_starts { (start <= token) == (file <= result) }
+
+  @file_starts.partition_point(start => start <= token) - 1
 }
 
 // Counts the names, literals, keywords and operators in `count` lines from `first` on.

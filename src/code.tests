@@ -12,6 +12,11 @@ test "the same text has the same spelling in every file" {
   expect code.tokens[0] == code.tokens[4] and code.tokens[0] != code.tokens[2]
 }
 
+test "a token belongs to its own file, and never to an empty one" {
+  code = code_of(["", "a", "", "", "b", ""])
+  expect List.filled_by(4, token => code.file_of(token)) == [1, 1, 4, 4]
+}
+
 test "a passage can't run on into the next file" {
   expect code_of(["a\nb", "", "c"]).lines.map(line => line.limit) == [2, 2, 3]
 }

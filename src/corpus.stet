@@ -4,26 +4,25 @@ import ./tokenizer { Tokenizer }
 
 pub type Corpus {
   pub readonly code: Code = Code.new(),
-  rows: List<Size> = [],  // by token
-  files: List<File> = [],
+  rows: List<Size> = [],   // by token
+  names: List<Text> = [],  // by file
 }
-
-data File { name: Text, first_token: Size }
+  claim @rows.size == @code.tokens.size and @names.size == @code.file_starts.size
 
 pub fn Corpus.new() -> Corpus { Corpus {} }
 
 // A file that can't be tokenized adds nothing.
 pub fn Corpus.add(edit self, name: Str, source: [u8]) {
+  claim if fails { identical(self, old self) }
+
   lexemes = Tokenizer.read(source)
-  @files.push(File { name, first_token: @rows.size })
+  @names.push(name)
   @rows.append(lexemes.map(lexeme => lexeme.row))
   @code.add_file(lexemes)
 }
 
-pub fn Corpus.file_count(self) -> Size { @files.size }
+pub fn Corpus.file_count(self) -> Size { @names.size }
 
-pub fn Corpus.file_of(self, token: Size) -> Str {
-  @files[@files.partition_point(file => file.first_token <= token) - 1].name
-}
+pub fn Corpus.file_of(self, token: Size) -> Str { @names[@code.file_of(token)] }
 
 pub fn Corpus.row_of(self, token: Size) -> Size { @rows[token] }

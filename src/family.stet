@@ -1,6 +1,6 @@
 // What it means for passages to be copies, and a proved test of it. The search only proposes
 // families, and nothing is reported that hasn't passed this test.
-import ./code { Token }
+import ./code { Code, Token }
 
 // Passages of `size` tokens, by their first tokens.
 pub data Family { starts: List<Size>, size: Size }
@@ -37,8 +37,35 @@ pub spec fn is_sound(tokens: [Token], family: Family) -> Bool {
   }
 }
 
+// Each member has at least `min_words` names, literals, keywords and operators, all in one file.
+pub spec fn is_reportable(code: Code, family: Family, min_words: Int) -> Bool {
+  family.size > 0 and every start in family.starts {
+    start + family.size <= code.tokens.size
+      and code.tokens[start..start + family.size].count(
+        token => token.kind is :name | :literal | :syntax
+      ) >= min_words
+      and every boundary in code.file_starts {
+        boundary <= start or start + family.size <= boundary
+      }
+  }
+}
+
+pub fn Family.can_be_reported(self, code: Code, min_words: Int) -> Bool {
+  claim result == is_reportable(code, self, min_words)
+
+  if @size == 0 { return false }
+  for start in @starts {
+    end = start + @size
+    if end > code.tokens.size or code.file_of(start) != code.file_of(end - 1) { return false }
+    words = code.tokens[start..end].count(token => token.kind is :name | :literal | :syntax)
+    if words < min_words { return false }
+  }
+
+  true
+}
+
 pub fn Family.passes_check(self, tokens: [Token]) -> Bool {
-  claim if result { is_sound(tokens, self) }
+  claim result == is_sound(tokens, self)
 
   if @size == 0 or @starts.size < 2 { return false }
 

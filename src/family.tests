@@ -32,3 +32,11 @@ test "a family needs two members with something in them" {
   expect not is_family(["a"])
   expect not Family { starts: [0, 0], size: 0 }.passes_check([])
 }
+
+test "a member needs the minimum in words, and can't run into the next file" {
+  code = code_of(["if a:\n  b\nc", "", "d\ne"])
+  expect Family { starts: [0], size: 10 }.can_be_reported(code, 5)
+  expect not Family { starts: [0], size: 10 }.can_be_reported(code, 6)
+  expect Family { starts: [8, 10, 12], size: 2 }.can_be_reported(code, 1)
+  expect not Family { starts: [10, each(8, 12)], size: 4 }.can_be_reported(code, 1)
+}

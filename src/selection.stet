@@ -1,11 +1,12 @@
 // Chooses which of the search's groups are reported as families.
 import ./code { Code }
-import ./family { Family, is_sound }
+import ./family { Family, is_reportable, is_sound }
 import ./search { Group }
 
 // Returns the families whose passages have at least `min_words` words, longest passage first.
 pub fn find_families(code: Code, min_words: Int) -> List<Family> {
   claim every each_family in result { is_sound(code.tokens, each_family) }
+  claim every each_family in result { is_reportable(code, each_family, min_words) }
 
   var families = List<Family>()
   for group in without_redundant(code, search.find_groups(code, min_words)) {
@@ -16,6 +17,10 @@ pub fn find_families(code: Code, min_words: Int) -> List<Family> {
 
     if not found.passes_check(code.tokens) {
       panic("the search proposed passages that aren't copies")
+    }
+
+    if not found.can_be_reported(code, min_words) {
+      panic("the search proposed a passage that's too short, or that's in two files")
     }
 
     families.push(found)
