@@ -2,6 +2,12 @@ test "short values are shown whole, on one line" {
   expect fit(["1", "'''a\nb'''", "'\u{1b}[0m'"]) == ["1", "'''a↵b'''", "'\u{fffd}[0m'"]
 }
 
+test "a value is only cut if it has more than 32 characters" {
+  start = "é".repeat(31)
+  expect fit(["{start}1", "{start}2"]) == ["{start}1", "{start}2"]
+  expect fit(["1{start}", "22{start}"]) == ["1{start}", "22{"é".repeat(30)}…"]
+}
+
 test "long values are shown from just before they differ" {
   (start, end) = ("é".repeat(40), "z".repeat(40))
   expect fit(["{start}1{end}", "{start}2"]) == ["…éééééééé1{"z".repeat(23)}…", "…éééééééé2"]

@@ -6,7 +6,7 @@ import ./search { Group }
 import ./tokenizer { Lexeme, Tokenizer }
 
 // The lexemes and lines of every file, end to end.
-pub type Program { lexemes: List<Lexeme> = [], lines: List<SourceLine> = [] }
+pub type Program { pub readonly lexemes: List<Lexeme> = [], lines: List<SourceLine> = [] }
 
 data SourceLine { file: Size, indent: Size, text: Text, start: Size, end: Size }
 
@@ -79,7 +79,13 @@ pub fn Program.lines_of(self, found: Family) -> Group {
   Group { firsts, count }
 }
 
-fn is_word(lexeme: Lexeme) -> Bool { lexeme.kind is :name | :literal | :syntax }
+// The number of the file that has the line which starts with this lexeme.
+pub fn Program.file_at(self, start: Size) -> Size {
+  line = @lines.first_where(line => line.start == start) else panic("a line starts there")
+  line.file
+}
+
+pub fn is_word(lexeme: Lexeme) -> Bool { lexeme.kind is :name | :literal | :syntax }
 
 fn SourceLine.is_definition(self) -> Bool {
   ["def ", "async def ", "class ", "@"].any(opening => @text.starts_with(opening))

@@ -1,4 +1,5 @@
 import ./helpers { Samples, source_of }
+import ./plain { Program, is_word }
 import ./selection
 
 fn corpus_of(files: [(Str, Str)]) -> Corpus {
@@ -53,6 +54,58 @@ test "a large family's table comes in parts" {
     1 family of copies in 1 file.
 
     """)
+}
+
+test "a copy's lines run to the end of a string that closes it" {
+  report = report_on([("a.py", "x = '''a\nb'''\ny = 'c'")], 3)
+  expect report.contains("#1  a.py:1-2\n") and report.contains("#2  a.py:3-3\n")
+}
+
+// What a family's part of the report has to say, worked out from the lexemes' own texts and rows.
+fn expected_lines(program: Program, number: Int, found: Family) -> List<Text> {
+  members = found.starts.map(start => program.lexemes[start..start + found.size])
+  words = members[0].count(is_word).with_noun("token", "tokens")
+  var lines: List<Text> = ["Family {number}: {members.size} copies of {words}"]
+  for at, member in members {
+    file = program.file_at(found.starts[at])
+    lines.push("#{at + 1} {file}.py:{member[0].row}-{member[found.size - 1].row}")
+  }
+
+  columns = List.filled_by(found.size, offset => members.map(member => copy member[offset].text))
+  first_uses = List
+    .filled_by(found.size, offset => offset)
+    .filter(offset => Set.of(columns[offset]).size > 1 and columns.find(columns[offset]) == offset)
+
+  if first_uses.is_empty() { return lines + ["Nothing varies."] }
+  for part in List.filled_by(members.size, at => at).chunks(4) {
+    lines.push("line in #{part[0] + 1} kind {part.map(at => "#{at + 1}").join(" ")}")
+    for offset in first_uses {
+      lexeme = members[part[0]][offset]
+      values = part.map(at => columns[offset][at][..]).join(" ")
+      lines.push("{lexeme.row} {lexeme.kind.name} {values}")
+    }
+  }
+
+  lines
+}
+
+test "every family is printed, with all of its places and differences" (
+  first: Samples,
+  pasted: Samples,
+  last: Samples,
+) {
+  renamed = source_of(pasted + last).replace("b", "x").replace("(a", "(y").replace("1", "2")
+  sources = [source_of(first + pasted), "", renamed]
+  all_files = corpus_of([("0.py", sources[0]), ("1.py", sources[1]), ("2.py", sources[2])])
+  families = selection.find_families(all_files.code, 5)
+
+  program = Program.new(sources)
+  var expected = List<Text>()
+  for at, found in families { expected.append(expected_lines(program, at + 1, found)) }
+  expected.push("{families.size.with_noun("family", "families")} of copies in 3 files.")
+
+  printed = describe(all_files, families).lines().filter(line => not line.is_blank())
+  expect printed.map(line => line.words().list().join(" ")) == expected
 }
 
 // What may follow a line's code, up to where the next line starts.

@@ -25,11 +25,17 @@ def check(folder, sources, expected):
     output = subprocess.run([os.environ["PROGRAM"], folder], stdout=subprocess.PIPE, check=True, text=True).stdout
     headings = [line for line in output.splitlines() if line.startswith("Family")]
     assert headings == [f"Family 1: {expected}"], (folder, headings[:5])
+    return [line.split() for line in output.splitlines()]
 
 
 long, short = passage(30_000), passage(20)
-check("long", [long, long.replace("v", "w")], "2 copies of 210,000 tokens")
-check("many", [short.replace("v", f"v{n}_") for n in range(2000)], "2000 copies of 140 tokens")
+rows = check("long", [long, long.replace("v", "w")], "2 copies of 210,000 tokens")
+names = dict.fromkeys(word for word in long.split() if word.startswith("v"))
+assert [row[2:] for row in rows if row[1:2] == ["name"]] == [[name, name.replace("v", "w")] for name in names]
+
+rows = check("many", [short.replace("v", f"v{n}_") for n in range(2000)], "2000 copies of 140 tokens")
+assert [row[1] for row in rows[1:2001]] == sorted(f"{n}.py:1-20" for n in range(2000))
+
 check("back_to_back", [short * 1000], "1000 copies of 140 tokens")
 check("table", ["".join(f"T[{n}] = {n}\n" for n in range(9000))], "1000 copies of 54 tokens")
 check("short_table", ["".join(f"T[{n}] = {n}\n" for n in range(26))], "2 copies of 54 tokens")
