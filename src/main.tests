@@ -62,8 +62,24 @@ test "shorter copies than the minimum aren't reported" {
   expect Stdout.out == "0 families of copies in 2 files.\n"
 }
 
+test "the minimum is 50 tokens unless it's given" {
+  (ending, count) = each(("", "0 families"), (",", "1 family"))
+  Fs.write_file("lists/a.py", "{"1, ".repeat(24)}1{ending}\n".repeat(2))
+  expect run("lists") == 0 and Stdout.out.ends_with("{count} of copies in 1 file.\n")
+}
+
+test "every Python file is searched, even if it's empty, hidden or under a name with dots" {
+  for name in ["v1.2/a.py", "a/b/c/d.py", ".a.py", "a.py/a.b.py"] {
+    Fs.write_file("shop/{name}", orders)
+  }
+
+  Fs.write_file("shop/__init__.py", "")
+  expect run("shop -m 10") == 0 and Stdout.out.starts_with("Family 1: 6 copies of 23 tokens\n")
+  expect Stdout.out.ends_with("1 family of copies in 7 files.\n")
+}
+
 test "other files, hidden folders and links aren't searched" {
-  for name in ["notes.txt", ".venv/a.py", "sales/.old/a.py"] {
+  for name in ["notes.txt", "copy", "a.pyc", "a.py.bak", ".venv/a.py", "sales/.old/a.py"] {
     Fs.write_file("shop/{name}", orders)
   }
 
@@ -85,6 +101,16 @@ test "so is a file or a folder that can't be read" {
   file_details.chmod(system.any_path(denied), 0)
   expect run("shop -m 10") == 1 and Stdout.out == expected
   expect Log.lines.size == 1 and Log.lines[0].contains(denied)
+}
+
+test "everything that's skipped is named, and not just the first" {
+  for name in ["a.py", "b/c.py", "d.py", "z.py"] { Fs.write_file("shop/{name}", "f(") }
+  file_details.chmod("shop/b", 0)
+  file_details.chmod("shop/d.py", 0)
+  expect run("shop -m 10") == 1 and Stdout.out == expected and Log.lines.size == 4
+  for name in ["a.py", "shop/b", "d.py", "z.py"] {
+    expect Log.lines.count(line => line.contains(name)) == 1
+  }
 }
 
 test "a wrong command line gives no report" {
