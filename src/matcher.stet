@@ -1,7 +1,7 @@
 // Compares passages up to renaming, with Brenda Baker's encoding: a name is replaced by the
 // distance back to its last use in the passage, or by 0 if it has none. Two passages then have the
 // same symbols exactly when they're copies.
-import ./code { Code }
+import ./code { Code, Token }
 
 pub type Matcher {
   code: read Code,
@@ -19,19 +19,30 @@ data Span { from: Size = 0, to: Size = 0 }
 pub fn Matcher.new(code: Code) -> Matcher {
   var last_uses = List<Size?>.filled(code.texts.size, none), symbols = List<Int>()
   for at, token in code.tokens {
-    symbols.push(match token.kind {
-      :name => if last_uses[token.spelling] is some(last) { at - last } else { 0 }
-      :literal => -1
-      :newline => -2
-      :indent => -3
-      :dedent => -4
-      :syntax => -5 - token.spelling
-    })
-
+    distance = if last_uses[token.spelling] is some(last) { at - last } else { 0 }
+    symbols.push(symbol_of(token, distance))
     if token.kind == :name { last_uses[token.spelling] = at }
   }
 
   Matcher { code, symbols, last_matches: List.filled(code.lines.size, Span {}) }
+}
+
+fn symbol_of(token: Token, distance: Size) -> Int {
+  match token.kind {
+    :name => distance
+    :literal => -1
+    :newline => -2
+    :indent => -3
+    :dedent => -4
+    :syntax => -5 - token.spelling
+  }
+}
+
+// No token is taken for one of another kind, and no keyword or operator for another.
+pub proof fn symbols_are_distinct(a: Token, b: Token, distance_a: Size, distance_b: Size) {
+  claim if symbol_of(a, distance_a) == symbol_of(b, distance_b) {
+    a.kind == b.kind and (a.kind != :syntax or a.spelling == b.spelling)
+  }
 }
 
 // The symbols of the passage that starts at line `first`, from where it has `from` lines to where

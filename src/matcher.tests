@@ -22,6 +22,14 @@ test "a match ends where the blocks differ" {
   expect matcher.common_lines(0, 3) == 2
 }
 
+test "what's left of a match still stops at a definition that's less indented" {
+  source = "if a:\n  b\ndef c():\n  d"
+  code = code_of([source, source])
+  var matcher = Matcher.new(code)
+  expect matcher.common_lines(0, 4) == 4
+  expect matcher.common_lines(1, 5) == 1
+}
+
 test "it agrees with the proved check" (samples: Samples) {
   code = code_of([source_of(samples)])
   var matcher = Matcher.new(code)
@@ -29,6 +37,7 @@ test "it agrees with the proved check" (samples: Samples) {
     for b in a + 1..code.lines.size {
       common = matcher.common_lines(a, b)
       room = min(code.lines[a].limit - a, code.lines[b].limit - b)
+      expect common <= room
       for count in 1..=min(room, b - a) {
         family = Family {
           starts: [code.lines[a].start, code.lines[b].start],
