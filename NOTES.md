@@ -8,6 +8,8 @@
   otherwise.
 - **Is a docstring a comment?** Here it's a literal, as it is to tokenize. Rewording one changes no
   match, but adding one to a single copy splits the match there.
+- **Is a blank line after a backslash just a blank line?** No. There it ends the statement, as a
+  comment does, so adding one is a change to the code.
 - **Is a `# coding:` line a comment?** It's ignored if the code is valid UTF-8. Otherwise it says how
   to read the file, so changing it there can change the result.
 - **May repeats be reported twice, so that no copy is missed?** Here they may. They're reported again

@@ -48,6 +48,14 @@ test "a passage can't end with the head of a class, unless its body is on that l
   expect code_of(["class A(B):\n  class C: pass"]).lines.map(line => line.can_end) == [false, true]
 }
 
+test "a passage can end with a lone name or keyword, or with more than a literal" {
+  expect code_of([each("a", "pass", "...", "'a'.b()", "1 + 1")]).lines[0].can_end
+}
+
+test "a line with nothing but a backslash isn't a statement" {
+  expect code_of(["a\n\\\n\nb"]).lines.map(line => line.words) == [1, 1]
+}
+
 test "a passage can't end with the head of a definition" {
   source = """
     @cached

@@ -79,6 +79,10 @@ test "a string's undecodable bytes are spelled out" {
   expect shown(concat([header, "'", [0xe9], "'"])) == `literal:'\xe9' newline`
 }
 
+test "so is half of a surrogate pair, which some encodings can write" {
+  expect shown(concat(["# coding: utf-7\n'+2AA-", [0xe9], "'"])) == `literal:'\ud800\xe9' newline`
+}
+
 test "text that can't be tokenized is refused" {
   expect shown("x = 1\ny = 'open\n") fails NotPython { row: 2, .. }
   expect shown("if x:\n    a\n  b\n") fails NotPython { row: 3, .. }
