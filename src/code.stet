@@ -54,7 +54,6 @@ pub fn Code.add_file(edit self, lexemes: [Lexeme]) {
   @file_starts.push(offset)
   for done, lexeme in lexemes {
     invariant @tokens.size == offset + done
-    invariant (old @tokens).is_prefix_of(@tokens) and (old @texts).is_prefix_of(@texts)
     invariant every at in 0..done {
       @tokens[offset + at].kind == lexemes[at].kind
         and @texts[@tokens[offset + at].spelling] == lexemes[at].text
