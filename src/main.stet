@@ -45,6 +45,13 @@ fn is_hidden(path: Str) -> Bool { path.starts_with(".") or path.contains("/.") }
 fn main() -> u8 {
   // A script that sees 0 or 1 has the whole report, and one that sees 0 has it for every file.
   claim if result != 2 { io.write_stdout returned _ }
+  claim if io.write_stdout failed _ or read_folder failed _ { result == 2 }
+  claim if result != 2 {
+    after read_folder(_, _) returned _ {
+      any report.describe(_, _) returned text { io.write_stdout(text.bytes) returned _ }
+    }
+  }
+
   claim if result == 0 {
     every read_folder(_, _) returned skipped { skipped.is_empty() }
   }
