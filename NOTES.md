@@ -38,10 +38,11 @@
   one. So a part that has a further copy is reported too, with all of its copies.
 - Code that repeats back to back is reported as single repeats, or as several at a time if one is
   under the minimum. The same repeats aren't reported again shifted, or in bigger bundles, unless a
-  bundle's copies don't overlap anywhere. The lines left over at the end of a run aren't listed if
-  they're under the minimum.
-- Of two copies that overlap, only the earlier is listed. But any two copies that don't overlap each
-  other are connected: some family has one member in or across each of them.
+  bundle's copies don't overlap anywhere, or as the last open question says. The lines left over at
+  the end of a run aren't listed if they're under the minimum.
+- Of two copies that overlap, a family lists only the earlier. But any two copies that don't overlap
+  each other are connected: some family has one member that shares lines with the first, and another
+  that shares lines with the second.
 - The table has one row for each distinct way of varying, at its first use. Local variables are
   listed too, and literals are compared as they're spelled, so `'a'` differs from `"a"`.
 - A table has at most four copies, and a larger family's goes on below. A value is cut to 32

@@ -34,17 +34,31 @@ run of statements of one shape takes time by the square of its length: 3 seconds
 and 40 for 80,000.
 
 ## What's proved
-- **Checked on every run, by a check that's proved:** any two members of a family differ only in
+The proofs start from the tokens that Python hands over, and stop before the report is laid out.
+
+- **Checked on every run, by checks that are proved:** any two members of a family differ only in
   names and literals, each name in one corresponds to exactly one name in the other, and they don't
-  overlap. The search itself isn't proved. If it proposed a family that broke these rules, the
-  program would stop and print no report.
-- **Proved:** the differences worked out for a family include every token that varies between its
-  members, with each member's own spelling, and none that doesn't vary.
+  overlap. Each member has the minimum number of tokens, and lies in one file. The search itself
+  isn't proved. If it proposed a family that broke these rules, the program would stop and print no
+  report. The checks accept every family that keeps them.
+- **The differences** worked out for a family include every token that varies between its members,
+  with each member's own spelling, and none that doesn't vary. Each way of varying is listed once,
+  at its first use, and in the order of those uses.
+- **The numbers stand for the text.** The checks and the differences compare numbered tokens. Each
+  token keeps the kind and the text that it was added with, and two have the same number exactly
+  when they have the same text.
+- **The exit status** of a search is only 0 or 1 if the whole report was written. It's only 0 if
+  every file that the program tried to read was read and tokenized. A file that can't be tokenized
+  adds nothing to the search.
 
 ## What's only tested
+- No copy is missed, and no family is contained in another. On small programs, many of them full of
+  repeats, the families have to be exactly those of a search that tries every passage and shares
+  only the tokenizer. Apart from that, any two copies that don't overlap have to be connected by a
+  family. The same tests check that passages are whole lines, and where they may run and end.
 - Comments and blank lines don't change the copies.
-- No copy is missed, and no family is contained in another. This is compared with a search that
-  tries every passage of small programs.
-- Tokenizing, which Python does in a sandbox, and turning its answer into the numbered tokens that
-  the proofs are about.
-- Choosing the files, reporting those that are skipped, and printing the locations and tables.
+- Tokenizing, which Python does in a sandbox, and which words are names, keywords or literals.
+- Reading the command line, choosing the files, reporting a folder that can't be read, and naming
+  what's skipped.
+- Printing the locations and tables. On small programs, each line of the report is compared with the
+  files' own tokens.
