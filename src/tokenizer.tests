@@ -59,6 +59,11 @@ test "an f-string is one literal" {
 
 test "a name with combining marks is one name" { expect shown("नाम1") == "name:नाम1 newline" }
 
+test "so is one that has a digit after a mark" {
+  expect shown("ชื่อที่1.upper") == "name:ชื่อที่1 . name:upper newline"
+  expect shown("संख्या१") == "name:संख्या१ newline"
+}
+
 test "no comment changes how UTF-8 code is read" {
   comment = each("coding: ascii", "coding: latin-1", "coding: runes")
   expect shown("# {comment}\né = 'ü'") == "name:é = literal:'ü' newline"
