@@ -64,6 +64,22 @@ test "so is one that has a digit after a mark" {
   expect shown("संख्या१") == "name:संख्या१ newline"
 }
 
+// Each kind of character that Python lets a name start with, and each that it may only go on with.
+const name_starts = "a_ejéक名℘𠮷"
+const name_parts = "01१\u{301}\u{93e}·‿"
+
+fn pick(chars: Str, number: u8) -> Char { chars.char_list()[Int(number) % chars.char_count()] }
+
+test "any name that Python allows is read as a plain one is, wherever it stands" (
+  first: u8,
+  rest: List<u8>,
+) {
+  var name = "{pick(name_starts, first)}"
+  for number in rest { name.push_char(pick(name_starts + name_parts, number)) }
+  source = "if N.N+1:\n  N(N-2, 'N', N)[N.e1]  # N\nN = '''N\nN''' + N"
+  expect shown(source.replace("N", name)) == shown(source).replace("N", name)
+}
+
 test "no comment changes how UTF-8 code is read" {
   comment = each("coding: ascii", "coding: latin-1", "coding: runes")
   expect shown("# {comment}\né = 'ü'") == "name:é = literal:'ü' newline"
