@@ -30,7 +30,8 @@
 - Attributes and built-ins are names like any other, and share one correspondence with variables.
 - Numbers, strings, `True`, `False` and `None` are literals, and any literal matches any other. An
   f-string is one literal, so the names inside it are shown but not matched.
-- A file with a bracket that closes nothing is skipped, as one that can't be tokenized.
+- A file with a bracket that closes nothing, or with a name that Python doesn't allow, is skipped as
+  one that can't be tokenized.
 - The blocks within two copies have to agree, but the copies may be indented differently.
 - A passage doesn't end with a decorator, a line that opens a `def` or a `class`, or a lone literal
   such as a docstring. Nor does it run into a definition that's less indented than its first line.

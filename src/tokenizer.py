@@ -3,6 +3,7 @@ from __future__ import annotations
 
 import io
 import keyword
+import re
 import tokenize
 
 # stet writes this package.
@@ -14,6 +15,7 @@ WORDS = dict.fromkeys(keyword.kwlist, Kind.syntax) | dict.fromkeys(["True", "Fal
 BRACKETS = dict.fromkeys("([{", 1) | dict.fromkeys(")]}", -1)
 STRING_STARTS = {n for n, name in tokenize.tok_name.items() if name.endswith("STRING_START")}
 STRING_ENDS = {n for n, name in tokenize.tok_name.items() if name.endswith("STRING_END")}
+NOT_ASCII = re.compile(r"[^\x00-\x7f]")
 
 
 def read(source: bytes) -> list[Lexeme]:
@@ -49,7 +51,7 @@ def lexemes(text: str) -> list[Lexeme]:
     # The added line end keeps the last line's tokens from depending on what follows it.
     lines = io.StringIO(text + "\n", newline=None).readlines()
     try:
-        found = [lexeme(token) for token in whole_tokens(lines) if token.type not in IGNORED]
+        found = [lexeme(token, lines) for token in whole_tokens(lines) if token.type not in IGNORED]
     except tokenize.TokenError as error:
         reason, (row, _) = error.args
         raise NotPython(min(row, len(lines)), reason)
@@ -69,54 +71,45 @@ def check_brackets(found: list[Lexeme]) -> None:
             raise NotPython(each.row, f"unmatched '{each.text}'")
 
 
-def lexeme(token: tokenize.TokenInfo) -> Lexeme:
+def lexeme(token: tokenize.TokenInfo, lines: list[str]) -> Lexeme:
     row = token.start[0]
-    if token.type == tokenize.NAME:
-        return Lexeme(WORDS.get(token.string, Kind.name_), token.string, row)
-    if token.type == tokenize.OP:
-        return Lexeme(Kind.syntax, token.string, row)
-    if token.type in (tokenize.NUMBER, tokenize.STRING):
-        return Lexeme(Kind.literal, token.string, row)
     if token.type in LAYOUT:
         return Lexeme(LAYOUT[token.type], "", row)
+
+    text = text_of(token, lines)
+    if token.type == tokenize.NAME and text.isidentifier():
+        return Lexeme(WORDS.get(text, Kind.name_), text, row)
+    if token.type == tokenize.OP:
+        return Lexeme(Kind.syntax, text, row)
+    if token.type in (tokenize.NUMBER, tokenize.STRING):
+        return Lexeme(Kind.literal, text, row)
     raise NotPython(row, "unexpected character or unclosed string")
 
 
 def whole_tokens(lines: list[str]) -> list[tokenize.TokenInfo]:
-    """Tokenizes alike in every version of Python, by joining what some of them split.
+    """Finds the same tokens in every version of Python. Use `text_of` for their texts.
 
-    From 3.12 on, an f-string comes in parts. Before that, a name is cut at a combining mark.
+    Before 3.12, tokenize cuts some names that aren't ASCII, so it's shown a plain letter in place
+    of each such character. From 3.12 on, an f-string comes in parts, which are joined.
     """
+    masked = (NOT_ASCII.sub("z", line) for line in lines)
     tokens = []
     open_strings = []
-    for token in tokenize.generate_tokens(iter(lines).__next__):
+    for token in tokenize.generate_tokens(masked.__next__):
         if token.type in STRING_STARTS:
             open_strings.append(token.start)
         elif token.type in STRING_ENDS:
             start = open_strings.pop()
             if not open_strings:
-                string = text_between(lines, start, token.end)
-                tokens.append(token._replace(type=tokenize.STRING, string=string, start=start))
-        elif open_strings:
-            continue
-        elif tokens and continues_name(tokens[-1], token):
-            tokens[-1] = tokens[-1]._replace(string=tokens[-1].string + token.string, end=token.end)
-        else:
+                tokens.append(token._replace(type=tokenize.STRING, start=start))
+        elif not open_strings:
             tokens.append(token)
 
     return tokens
 
 
-def continues_name(before: tokenize.TokenInfo, token: tokenize.TokenInfo) -> bool:
-    return (
-        before.type == tokenize.NAME
-        and token.type in (tokenize.NAME, tokenize.NUMBER, tokenize.ERRORTOKEN)
-        and before.end == token.start
-        and (before.string + token.string).isidentifier()
-    )
-
-
-def text_between(lines: list[str], start: tuple[int, int], end: tuple[int, int]) -> str:
-    spanned = lines[start[0] - 1 : end[0]]
-    spanned[-1] = spanned[-1][: end[1]]
-    return "".join(spanned)[start[1] :]
+def text_of(token: tokenize.TokenInfo, lines: list[str]) -> str:
+    (first, start), (last, end) = token.start, token.end
+    if first == last:
+        return lines[first - 1][start:end]
+    return "".join([lines[first - 1][start:], *lines[first : last - 1], lines[last - 1][:end]])

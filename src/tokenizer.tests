@@ -106,6 +106,7 @@ test "so is half of a surrogate pair, which some encodings can write" {
 
 test "text that can't be tokenized is refused" {
   expect shown("x = 1\ny = 'open\n") fails NotPython { row: 2, .. }
+  expect shown("x = 1\ny = {each("€", "a²", "a\u{a0}b", "१")}\n") fails NotPython { row: 2, .. }
   expect shown("if x:\n    a\n  b\n") fails NotPython { row: 3, .. }
   expect shown(each("f(", "'''open", "x = \0")) fails NotPython { .. }
 }
