@@ -29,6 +29,13 @@ test "matches that only share some lines are both kept" {
     == [Group { firsts: [1, 4], count: 2 }, Group { firsts: [0, 3], count: 2 }]
 }
 
+test "a name that's written in two ways is still one name" {
+  // Python takes the micro sign and the Greek letter for the same variable.
+  source = "\u{b5} = f(\u{3bc})"
+  expect chosen([source, "a = f(b)"], 6).is_empty()
+  expect chosen([source, "a = f(a)"], 6).size == 1
+}
+
 test "copies that are back to back make one family" {
   copies = each(2..8)
   expect chosen(["a = 1\nf(a)\ndel a\n".repeat(copies)], 7)
