@@ -28,6 +28,8 @@
 ## Other rules
 - A passage's size counts its names, literals, keywords and operators.
 - Attributes and built-ins are names like any other, and share one correspondence with variables.
+- Spellings that Python takes for one name, such as `ﬁle` and `file`, are one name. It's shown as
+  its file first spells it.
 - Numbers, strings, `True`, `False` and `None` are literals, and any literal matches any other. An
   f-string is one literal, so the names inside it are shown but not matched.
 - A file with a bracket that closes nothing, or with a name that Python doesn't allow, is skipped as

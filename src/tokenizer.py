@@ -5,6 +5,7 @@ import io
 import keyword
 import re
 import tokenize
+import unicodedata
 
 # stet writes this package.
 from stet import Kind, Lexeme, NotPython
@@ -50,8 +51,9 @@ def decode_as_declared(source: bytes) -> str:
 def lexemes(text: str) -> list[Lexeme]:
     # The added line end keeps the last line's tokens from depending on what follows it.
     lines = io.StringIO(text + "\n", newline=None).readlines()
+    names = {}
     try:
-        found = [lexeme(token, lines) for token in whole_tokens(lines) if token.type not in IGNORED]
+        found = [lexeme(token, lines, names) for token in whole_tokens(lines) if token.type not in IGNORED]
     except tokenize.TokenError as error:
         reason, (row, _) = error.args
         raise NotPython(min(row, len(lines)), reason)
@@ -71,14 +73,17 @@ def check_brackets(found: list[Lexeme]) -> None:
             raise NotPython(each.row, f"unmatched '{each.text}'")
 
 
-def lexeme(token: tokenize.TokenInfo, lines: list[str]) -> Lexeme:
+def lexeme(token: tokenize.TokenInfo, lines: list[str], names: dict[str, str]) -> Lexeme:
+    """`names` has the file's first spelling of each name, by the form that Python compares."""
     row = token.start[0]
     if token.type in LAYOUT:
         return Lexeme(LAYOUT[token.type], "", row)
 
     text = text_of(token, lines)
+    if token.type == tokenize.NAME and text in WORDS:
+        return Lexeme(WORDS[text], text, row)
     if token.type == tokenize.NAME and text.isidentifier():
-        return Lexeme(WORDS.get(text, Kind.name_), text, row)
+        return Lexeme(Kind.name_, names.setdefault(unicodedata.normalize("NFKC", text), text), row)
     if token.type == tokenize.OP:
         return Lexeme(Kind.syntax, text, row)
     if token.type in (tokenize.NUMBER, tokenize.STRING):

@@ -64,6 +64,12 @@ test "so is one that has a digit after a mark" {
   expect shown("संख्या१") == "name:संख्या१ newline"
 }
 
+test "a name keeps its first spelling, but a keyword or a string isn't taken for it" {
+  (first, later) = each(("\u{b5}", "\u{3bc}"), ("e\u{301}", "\u{e9}"), ("ﬁle", "file"))
+  expect shown("{first} {later} '{later}'") == "name:{first} name:{first} literal:'{later}' newline"
+  expect shown("ｉｆ if") == "name:ｉｆ if newline"
+}
+
 // Each kind of character that Python lets a name start with, and each that it may only go on with.
 const name_starts = "a_ejéक名℘𠮷"
 const name_parts = "01१\u{301}\u{93e}·‿"
