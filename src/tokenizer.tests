@@ -101,6 +101,14 @@ test "other code is read as its coding line says" {
   expect shown(concat(["# coding: latin-1\ncaf", [0xe9]])) == "name:café newline"
 }
 
+test "an accent in a comment doesn't hide the coding line" {
+  expect shown(concat(["# Jos", [0xe9], "\n# coding: latin-1\ncaf", [0xe9]])) == "name:café newline"
+}
+
+test "nor is it ignored where the encoding only uses ASCII's bytes" {
+  expect shown("# coding: iso-2022-jp\n\"\x1b$B$\"\x1b(B\"") == `literal:"あ" newline`
+}
+
 test "a string's undecodable bytes are spelled out" {
   header = each("", "# coding: runes\n", "# coding: hex\n")
   expect shown(concat([header, "'", [0xe9], "'"])) == `literal:'\xe9' newline`
