@@ -1,4 +1,5 @@
 // These tests call the real tokenize module.
+import codec
 
 // Shows the tokens on one line, as in `name:x = literal:1 newline`.
 fn shown(source: [u8]) -> Text {
@@ -107,6 +108,29 @@ test "an accent in a comment doesn't hide the coding line" {
 
 test "nor is it ignored where the encoding only uses ASCII's bytes" {
   expect shown("# coding: iso-2022-jp\n\"\x1b$B$\"\x1b(B\"") == `literal:"あ" newline`
+}
+
+// A letter, and its bytes in each family of encodings. Some look like a quote or a backslash.
+table Encoding | label: Str    | letter: Str | hex: Str {
+  utf8         | "utf-8"       | "é"         | "c3a9"
+  western      | "latin-1"     | "é"         | "e9"
+  cyrillic     | "cp1251"      | "я"         | "ff"
+  chinese      | "gbk"         | "中"        | "d6d0"
+  shifted      | "shift_jis"   | "表"        | "955c"
+  escaped      | "iso-2022-jp" | "あ"        | "1b244224221b2842"
+}
+
+test "code reads the same in any encoding, whatever its comments say and however its lines end" {
+  encoding = each(Encoding.all)
+  header = each("# C", "# C N", "\n# C", "# N\n# C", "#!/N\n  # -*- C -*- N", "# C\n# N\n")
+  code = "N = \"N\""
+  source = "{header.replace("C", "coding: {encoding.label}")}\n{code}{each("", "  # N")}\n".replace(
+    "\n",
+    each("\n", "\r\n", "\r"),
+  )
+
+  letter = codec.from_hex(encoding.hex) else panic("the table has hex")
+  expect shown(source.bytes.replace("N", letter)) == shown(code.replace("N", encoding.letter))
 }
 
 test "a string's undecodable bytes are spelled out" {
