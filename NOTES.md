@@ -10,8 +10,10 @@
   match, but adding one to a single copy splits the match there.
 - **Is a blank line after a backslash just a blank line?** No. There it ends the statement, as a
   comment does, so adding one is a change to the code.
-- **Is a `# coding:` line a comment?** It's ignored if the code is valid UTF-8. Otherwise it says how
-  to read the file, so changing it there can change the result.
+- **Is a `# coding:` line a comment?** It's ignored if the code can be read as UTF-8. Otherwise it
+  says how to read the file, so changing it there can change the result. The price is that code in
+  another encoding which passes for UTF-8 is shown wrongly, as GBK's `'谢谢'` is shown as `'лл'`.
+  Always obeying the line would mend that, and would let a comment change the copies in any file.
 - **May repeats be reported twice, so that no copy is missed?** Here they may. They're reported again
   shifted if that's what leads to a copy beyond their run, or if a run that stops partway through a
   repeat has room for one more copy of a shorter passage.

@@ -16,21 +16,15 @@ WORDS = dict.fromkeys(keyword.kwlist, Kind.syntax) | dict.fromkeys(["True", "Fal
 BRACKETS = dict.fromkeys("([{", 1) | dict.fromkeys(")]}", -1)
 STRING_STARTS = {n for n, name in tokenize.tok_name.items() if name.endswith("STRING_START")}
 STRING_ENDS = {n for n, name in tokenize.tok_name.items() if name.endswith("STRING_END")}
+BAD_BYTE = re.compile(r"[\udc80-\udcff]")  # as surrogateescape decodes one
 NOT_ASCII = re.compile(r"[^\x00-\x7f]")
 
 
 def read(source: bytes) -> list[Lexeme]:
     # A coding line is a comment, and comments mustn't matter. So it's only consulted when the code
-    # itself, apart from its comments, isn't UTF-8.
-    text = source.decode("utf-8-sig", "replace")
-    if text.count("\ufffd") == source.count("\ufffd".encode()):
-        return lexemes(text)
-
+    # itself, apart from its comments, can't be read as UTF-8.
     try:
-        # With the file's own replacement characters out of the way, any in a token are bad bytes.
-        probe = lexemes(source.replace("\ufffd".encode(), b"?").decode("utf-8-sig", "replace"))
-        if not any("\ufffd" in lexeme.text for lexeme in probe):
-            return lexemes(text)
+        return lexemes(source.decode("utf-8-sig", "surrogateescape"))
     except NotPython:
         pass  # It may read well in its own encoding. If not, the next try reports it.
 
@@ -38,8 +32,12 @@ def read(source: bytes) -> list[Lexeme]:
 
 
 def decode_as_declared(source: bytes) -> str:
+    # Unlike Python itself, detect_encoding gives up at a comment that isn't UTF-8.
+    lines = (line.decode("utf-8", "replace").encode() for line in source.splitlines(keepends=True))
     try:
-        encoding, _ = tokenize.detect_encoding(io.BytesIO(source).readline)
+        encoding, _ = tokenize.detect_encoding(lines.__next__)
+        if b"# coding\n".decode(encoding) != "# coding\n":
+            raise LookupError("the coding line itself isn't written in that encoding")
         text = source.decode(encoding, "backslashreplace")
     except (SyntaxError, LookupError, UnicodeError):
         text = source.decode("utf-8-sig", "backslashreplace")
@@ -86,7 +84,7 @@ def lexeme(token: tokenize.TokenInfo, lines: list[str], names: dict[str, str]) -
         return Lexeme(Kind.name_, names.setdefault(unicodedata.normalize("NFKC", text), text), row)
     if token.type == tokenize.OP:
         return Lexeme(Kind.syntax, text, row)
-    if token.type in (tokenize.NUMBER, tokenize.STRING):
+    if token.type in (tokenize.NUMBER, tokenize.STRING) and not BAD_BYTE.search(text):
         return Lexeme(Kind.literal, text, row)
     raise NotPython(row, "unexpected character or unclosed string")
 

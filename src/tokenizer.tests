@@ -149,6 +149,11 @@ test "text that can't be tokenized is refused" {
   expect shown(each("f(", "'''open", "x = \0")) fails NotPython { .. }
 }
 
+test "a coding line can't turn broken code into something else" {
+  header = "# coding: {each("utf-16", "utf-16-be", "utf-32", "cp037", "latin-1")}"
+  expect shown("{header}\nx = 'open{each("", " ")}\n") fails NotPython { row: 2, .. }
+}
+
 test "a bracket that closes nothing is refused, even if a later one evens the count" {
   (close, open) = each((")", "("), ("]", "["), ("}", "\{"))
   gap = each("", "\n", "# note\n")
