@@ -50,6 +50,10 @@ test "comments, blank lines and line ends leave no trace" {
   expect shown(source) == "name:x = [ literal:1 ] newline"
 }
 
+test "nor do they after a line that has nothing but a backslash" {
+  expect shown("a\n\\\n{each("", "\n", "# note\n")}b") == "name:a newline name:b newline"
+}
+
 test "a token knows the line that it starts on" {
   expect Tokenizer.read("# note\nx = '''a\n# b'''").map(lexeme => lexeme.row) == [2, 2, 2, 3]
 }
