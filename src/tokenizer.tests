@@ -1,5 +1,6 @@
 // These tests call the real tokenize module.
 import codec
+import ./helpers { Samples, source_of }
 
 // Shows the tokens on one line, as in `name:x = literal:1 newline`.
 fn shown(source: [u8]) -> Text {
@@ -52,6 +53,38 @@ test "comments, blank lines and line ends leave no trace" {
 
 test "nor do they after a line that has nothing but a backslash" {
   expect shown("a\n\\\n{each("", "\n", "# note\n")}b") == "name:a newline name:b newline"
+}
+
+// Every kind of line that Python passes over between two statements.
+table Gap        | source: Str {
+  blank          | "\n"
+  spaces         | "   \n"
+  form_feed      | "\x0c\n"
+  comment        | "# note \\\n"
+  deep_comment   | "\t\t# note\r"
+  joined_to_next | "\\\n"
+  joined_blank   | " \\\r\n\\\n\n"
+  joined_comment | "       \\\n# note\n"
+}
+
+test "nothing that Python passes over between statements leaves a trace" (
+  samples: Samples,
+  gaps: List<List<Gap>>,
+) {
+  var spaced = ""
+  for at, line in source_of(samples).lines() {
+    if gaps.get(at) is some(above) { spaced.add(above.map(gap => gap.source).join("")) }
+    spaced.add("{line}\n")
+  }
+
+  expect shown(spaced) == shown(source_of(samples))
+}
+
+test "a lone backslash still gives the next line its indent, and is kept in a statement" {
+  expect shown("if a:\n  b\n  \\\n{each("", "\\\n", "    ")}c") == shown("if a:\n  b\n  c")
+  expect shown("a = \\\n\\\n{each("1", " \\\n1")}") == shown("a = 1")
+  string = each("'''a\n\\\n'''", "'a\\\n \\\nb'", "f'''\n\\\n'''")
+  expect shown("a\n{string}") == "name:a newline literal:{string} newline"
 }
 
 test "a token knows the line that it starts on" {
