@@ -8,8 +8,8 @@
   otherwise.
 - **Is a docstring a comment?** Here it's a literal, as it is to tokenize. Rewording one changes no
   match, but adding one to a single copy splits the match there.
-- **Is a blank line after a backslash just a blank line?** No. There it ends the statement, as a
-  comment does, so adding one is a change to the code.
+- **Is a blank line after a backslash just a blank line?** Only between statements. Partway through
+  one it ends the statement, as a comment does, so adding one there is a change to the code.
 - **Is a `# coding:` line a comment?** It's ignored if the code can be read as UTF-8. Otherwise it
   says how to read the file, so changing it there can change the result. The price is that code in
   another encoding which passes for UTF-8 is shown wrongly, as GBK's `'谢谢'` is shown as `'лл'`.

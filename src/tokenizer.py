@@ -6,6 +6,7 @@ import keyword
 import re
 import tokenize
 import unicodedata
+from collections.abc import Iterator
 
 # stet writes this package.
 from stet import Kind, Lexeme, NotPython
@@ -17,6 +18,7 @@ BRACKETS = dict.fromkeys("([{", 1) | dict.fromkeys(")]}", -1)
 STRING_STARTS = {n for n, name in tokenize.tok_name.items() if name.endswith("STRING_START")}
 STRING_ENDS = {n for n, name in tokenize.tok_name.items() if name.endswith("STRING_END")}
 BAD_BYTE = re.compile(r"[\udc80-\udcff]")  # as surrogateescape decodes one
+LONE_BACKSLASH = re.compile(r"(?:[ \t]*\f)*([ \t]*)\\\n")  # a form feed starts the indent over
 NOT_ASCII = re.compile(r"[^\x00-\x7f]")
 
 
@@ -90,15 +92,10 @@ def lexeme(token: tokenize.TokenInfo, lines: list[str], names: dict[str, str]) -
 
 
 def whole_tokens(lines: list[str]) -> list[tokenize.TokenInfo]:
-    """Finds the same tokens in every version of Python. Use `text_of` for their texts.
-
-    Before 3.12, tokenize cuts some names that aren't ASCII, so it's shown a plain letter in place
-    of each such character. From 3.12 on, an f-string comes in parts, which are joined.
-    """
-    masked = (NOT_ASCII.sub("z", line) for line in lines)
+    """Joins the parts that an f-string comes in from Python 3.12 on."""
     tokens = []
     open_strings = []
-    for token in tokenize.generate_tokens(masked.__next__):
+    for token in raw_tokens(lines):
         if token.type in STRING_STARTS:
             open_strings.append(token.start)
         elif token.type in STRING_ENDS:
@@ -109,6 +106,28 @@ def whole_tokens(lines: list[str]) -> list[tokenize.TokenInfo]:
             tokens.append(token)
 
     return tokens
+
+
+def raw_tokens(lines: list[str]) -> Iterator[tokenize.TokenInfo]:
+    """Runs tokenize, around two faults that it has before 3.12. Use `text_of` for a token's text.
+
+    It cuts some names that aren't ASCII, so it's shown a plain letter for each such character.
+    And it starts a statement at a lone backslash, even if only a blank line follows. So it's shown
+    a blank line there, and any indent is moved to the next of `lines`.
+    """
+    ended = 0  # the last line whose end was a token, and so wasn't in a string or joined to the next
+
+    def shown_lines() -> Iterator[str]:
+        for at, line in enumerate(lines):
+            lone = at == ended and LONE_BACKSLASH.fullmatch(line)
+            if lone and lone[1] and at + 1 < len(lines):
+                lines[at + 1] = lone[1] + lines[at + 1].lstrip(" \t\f")
+            yield "\n" if lone else NOT_ASCII.sub("z", line)
+
+    for token in tokenize.generate_tokens(shown_lines().__next__):
+        if token.type in (tokenize.NEWLINE, tokenize.NL):
+            ended = token.start[0]
+        yield token
 
 
 def text_of(token: tokenize.TokenInfo, lines: list[str]) -> str:
