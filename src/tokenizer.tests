@@ -186,6 +186,11 @@ test "text that can't be tokenized is refused" {
   expect shown(each("f(", "'''open", "x = \0")) fails NotPython { .. }
 }
 
+test "a zero byte is refused in code, and passed over in a comment" {
+  expect shown("if a:\n  b\n\0") fails NotPython { row: 3, .. }
+  expect shown("if a:\n  b\n# \0") == shown("if a:\n  b")
+}
+
 test "a coding line can't turn broken code into something else" {
   header = "# coding: {each("utf-16", "utf-16-be", "utf-32", "cp037", "latin-1")}"
   expect shown("{header}\nx = 'open{each("", " ")}\n") fails NotPython { row: 2, .. }
