@@ -191,6 +191,17 @@ test "a zero byte is refused in code, and passed over in a comment" {
   expect shown("if a:\n  b\n# \0") == shown("if a:\n  b")
 }
 
+test "damaged code is read or refused, and never ends the search" (
+  samples: Samples,
+  damage: List<(u8, u8)>,
+) {
+  var source = copy source_of(samples).bytes
+  for (at, byte) in damage { source.insert(Int(at) % (source.size + 1), byte) }
+  _ = Tokenizer.read(source) catch NotPython(error) {
+    expect error.row >= 1 and not error.reason.is_empty()
+  }
+}
+
 test "a coding line can't turn broken code into something else" {
   header = "# coding: {each("utf-16", "utf-16-be", "utf-32", "cp037", "latin-1")}"
   expect shown("{header}\nx = 'open{each("", " ")}\n") fails NotPython { row: 2, .. }
