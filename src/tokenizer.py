@@ -19,7 +19,7 @@ STRING_STARTS = {n for n, name in tokenize.tok_name.items() if name.endswith("ST
 STRING_ENDS = {n for n, name in tokenize.tok_name.items() if name.endswith("STRING_END")}
 BAD_BYTE = re.compile(r"[\udc80-\udcff]")  # as surrogateescape decodes one
 LONE_BACKSLASH = re.compile(r"(?:[ \t]*\f)*([ \t]*)\\\n")  # a form feed starts the indent over
-NOT_ASCII = re.compile(r"[^\x00-\x7f]")
+MASKED = re.compile(r"[^\x01-\x7f]")
 
 
 def read(source: bytes) -> list[Lexeme]:
@@ -109,11 +109,11 @@ def whole_tokens(lines: list[str]) -> list[tokenize.TokenInfo]:
 
 
 def raw_tokens(lines: list[str]) -> Iterator[tokenize.TokenInfo]:
-    """Runs tokenize, around two faults that it has before 3.12. Use `text_of` for a token's text.
+    """Runs tokenize, around the faults of its versions. Use `text_of` for a token's text.
 
-    It cuts some names that aren't ASCII, so it's shown a plain letter for each such character.
-    And it starts a statement at a lone backslash, even if only a blank line follows. So it's shown
-    a blank line there, and any indent is moved to the next of `lines`.
+    3.11 cuts some names that aren't ASCII, and later ones can crash at a zero byte, so it's shown a
+    plain letter for each such character. 3.11 also starts a statement at a lone backslash, even if
+    only a blank line follows. So it's shown a blank line, and any indent moves to the next of `lines`.
     """
     ended = 0  # the last line whose end was a token, and so wasn't in a string or joined to the next
 
@@ -122,7 +122,7 @@ def raw_tokens(lines: list[str]) -> Iterator[tokenize.TokenInfo]:
             lone = at == ended and LONE_BACKSLASH.fullmatch(line)
             if lone and lone[1] and at + 1 < len(lines):
                 lines[at + 1] = lone[1] + lines[at + 1].lstrip(" \t\f")
-            yield "\n" if lone else NOT_ASCII.sub("z", line)
+            yield "\n" if lone else MASKED.sub("z", line)
 
     for token in tokenize.generate_tokens(shown_lines().__next__):
         if token.type in (tokenize.NEWLINE, tokenize.NL):
