@@ -1,0 +1,44 @@
+#!/usr/bin/env python3
+"""Checks that the time of a search depends on how much code there is, and not on its shape.
+
+Each shape is timed against ordinary code of the same size, so a slow machine makes no difference.
+"""
+import os
+import random
+import subprocess
+import tempfile
+import time
+
+rng = random.Random(1)
+LINE_COUNT = 60_000
+
+
+def search(sources, timeout=None):
+    with tempfile.TemporaryDirectory(dir=".") as folder:
+        for number, source in enumerate(sources):
+            with open(f"{folder}/{number}.py", "w") as file:
+                file.write(source)
+
+        return subprocess.run([os.environ["PROGRAM"], folder], capture_output=True, text=True, timeout=timeout)
+
+
+def statement():
+    return f"v{rng.randrange(3)} {rng.choice('= + - * / % & | ^ < >'.split())} 1\n"
+
+
+started = time.monotonic()
+assert search(["".join(statement() for _ in range(LINE_COUNT))]).returncode == 0
+limit = 5 * (time.monotonic() - started)
+
+
+def check(shape, sources, status, ending):
+    try:
+        run = search(sources, limit)
+    except subprocess.TimeoutExpired:
+        raise SystemExit(f"{shape}: took over five times as long as ordinary code")
+
+    assert run.returncode == status and run.stdout.endswith(ending), (shape, run.stdout[-99:], run.stderr)
+
+
+check("an unclosed string", ['x = "' + '\\"a\\", ' * LINE_COUNT], 1, "0 families of copies in 0 files.\n")
+check("a table", ["".join(f"C{n} = {n}\n" for n in range(LINE_COUNT))], 0, "1 family of copies in 1 file.\n")
