@@ -42,3 +42,20 @@ def check(shape, sources, status, ending):
 
 check("an unclosed string", ['x = "' + '\\"a\\", ' * LINE_COUNT], 1, "0 families of copies in 0 files.\n")
 check("a table", ["".join(f"C{n} = {n}\n" for n in range(LINE_COUNT))], 0, "1 family of copies in 1 file.\n")
+check("one line", ["x = [" + "-a, 1, " * (LINE_COUNT // 2) + "]\n"], 0, "0 families of copies in 1 file.\n")
+check("one name", ["का" * LINE_COUNT + " = 1\n"], 0, "0 families of copies in 1 file.\n")
+
+
+def run_of(repeat, line_count):
+    """Repeats some lines, and starts and stops partway through them."""
+    skipped = rng.randrange(len(repeat))
+    return "".join(repeat[(skipped + at) % len(repeat)] for at in range(line_count - rng.randrange(9)))
+
+
+for period, file_count in [(1, 2), (2, 1), (3, 3), (7, 2)]:
+    repeat = [statement() for _ in range(period)]
+    sources = [f"import a\n{run_of(repeat, LINE_COUNT // file_count)}del a\n" for _ in range(file_count)]
+    check(f"runs of {repeat}", sources, 0, f" of copies in {file_count} file{'s' * (file_count > 1)}.\n")
+
+functions = "".join(f"def f{n}(a):\n    return {n}\n" for n in range(LINE_COUNT // 2))
+check("a run of functions", [functions], 0, "1 family of copies in 1 file.\n")
