@@ -52,25 +52,26 @@ def lexemes(text: str) -> list[Lexeme]:
     # The added line end keeps the last line's tokens from depending on what follows it.
     lines = io.StringIO(text + "\n", newline=None).readlines()
     names = {}
+    # This stops at the first fault. After an unclosed string, tokenize reads the rest of the line
+    # again from each quote in it.
+    found = (lexeme(token, lines, names) for token in whole_tokens(lines) if token.type not in IGNORED)
     try:
-        found = [lexeme(token, lines, names) for token in whole_tokens(lines) if token.type not in IGNORED]
+        return list(check_brackets(found))
     except tokenize.TokenError as error:
         reason, (row, _) = error.args
         raise NotPython(min(row, len(lines)), reason)
     except SyntaxError as error:
         raise NotPython(error.lineno or 1, error.msg)
 
-    check_brackets(found)
-    return found
 
-
-def check_brackets(found: list[Lexeme]) -> None:
+def check_brackets(found: Iterator[Lexeme]) -> Iterator[Lexeme]:
     """After a bracket that closes nothing, tokenize gives a token for each blank line or comment."""
     depth = 0
     for each in found:
         depth += BRACKETS.get(each.text, 0)
         if depth < 0:
             raise NotPython(each.row, f"unmatched '{each.text}'")
+        yield each
 
 
 def lexeme(token: tokenize.TokenInfo, lines: list[str], names: dict[str, str]) -> Lexeme:
@@ -91,9 +92,8 @@ def lexeme(token: tokenize.TokenInfo, lines: list[str], names: dict[str, str]) -
     raise NotPython(row, "unexpected character or unclosed string")
 
 
-def whole_tokens(lines: list[str]) -> list[tokenize.TokenInfo]:
+def whole_tokens(lines: list[str]) -> Iterator[tokenize.TokenInfo]:
     """Joins the parts that an f-string comes in from Python 3.12 on."""
-    tokens = []
     open_strings = []
     for token in raw_tokens(lines):
         if token.type in STRING_STARTS:
@@ -101,11 +101,9 @@ def whole_tokens(lines: list[str]) -> list[tokenize.TokenInfo]:
         elif token.type in STRING_ENDS:
             start = open_strings.pop()
             if not open_strings:
-                tokens.append(token._replace(type=tokenize.STRING, start=start))
+                yield token._replace(type=tokenize.STRING, start=start)
         elif not open_strings:
-            tokens.append(token)
-
-    return tokens
+            yield token
 
 
 def raw_tokens(lines: list[str]) -> Iterator[tokenize.TokenInfo]:
