@@ -12,9 +12,16 @@ pub type Matcher {
   // left of a match after its first line still matches, so a long copy is read once, and not once
   // for each of its lines.
   last_matches: List<Span>,
+  // Of the matches with one earlier passage, the one that has reached furthest. The lines in it
+  // match whatever their counterparts do, so a run of repeats is read once too, and not once for
+  // each repeat.
+  furthest: Match = Match {},
 }
 
 data Span { from: Size = 0, to: Size = 0 }
+
+// The passage that starts at line `earlier` is a copy of the lines in `later`.
+data Match { earlier: Size = 0, later: Span = Span {} }
 
 pub fn Matcher.new(code: Code) -> Matcher {
   var last_uses = List<Size?>.filled(code.texts.size, none), symbols = List<Int>()
@@ -63,11 +70,27 @@ pub fn Matcher.common_lines(edit self, a: Size, b: Size) -> Size {
   require a < b
 
   room = min(@code.lines[a].limit - a, @code.lines[b].limit - b)
-  known = @last_matches[b - a]
-  var count = if known.from <= a < known.to { min(known.to - a, room) } else { 0 }
+  var count = min(room, max(@remembered_lines(a, b), @implied_lines(a, b)))
   while count < room and @next_line_matches(a, b, count) { count += 1 }
   @last_matches[b - a] = Span { from: a, to: a + count }
+  if @furthest.earlier != a or b + count > @furthest.later.to {
+    @furthest = Match { earlier: a, later: Span { from: b, to: b + count } }
+  }
+
   count
+}
+
+// How many lines at `a` and `b` are known to match, from the last match at their distance.
+fn Matcher.remembered_lines(self, a: Size, b: Size) -> Size {
+  known = @last_matches[b - a]
+  if known.from <= a < known.to { known.to - a } else { 0 }
+}
+
+// How many are known to match because `b` is inside a copy of the passage at `a`.
+fn Matcher.implied_lines(self, a: Size, b: Size) -> Size {
+  later = @furthest.later
+  if @furthest.earlier != a or not (later.from < b < later.to) { return 0 }
+  min(@remembered_lines(a, a + b - later.from), later.to - b)
 }
 
 fn Matcher.next_line_matches(self, a: Size, b: Size, matched: Size) -> Bool {

@@ -66,28 +66,50 @@ fn Search.grow(edit self, seed: Group) {
     for first in group.firsts { members.push(Member { first, reach: @reach(leader, first) }) }
 
     while members.size >= 2 {
-      common = members.map(member => member.reach).min() else panic("there are members")
-      @propose(members.map(member => member.first), count, common, seed_apart)
+      // Code that repeats back to back matches itself, shifted by one repeat. Four repeats are best
+      // reported as four copies, and not also as two copies of twice the size. So passages that
+      // overlap only grow for as long as they can be cut where the seed's were.
+      firsts = members.map(member => member.first)
+      apart = without_overlaps(firsts, count)
+      is_made_of_repeats = apart.size < firsts.size and apart != seed_apart
+      reached = if is_made_of_repeats {
+        overlap_reach(members, count)
+      } else {
+        least_reach(members)
+      }
 
-      // Those that part from the leader here may still be copies of each other.
-      parting = members.filter(member => member.reach == common)
-      pending.append(@split(parting.map(member => member.first), common))
-      members.retain(member => member.reach > common)
-      count = @next_count(leader, common) else break
+      if apart.size >= 2 and not is_made_of_repeats { @propose(firsts, apart, reached) }
+
+      // Those that have parted from the leader may still be copies of each other.
+      parted = members.filter(member => member.reach <= reached).sorted_by(member => member.reach)
+      for parting in parted.chunks_by(member => member.reach) {
+        pending.append(@split(parting.map(member => member.first), parting[0].reach))
+      }
+
+      members.retain(member => member.reach > reached)
+      count = @next_count(leader, reached) else break
     }
   }
 }
 
-// Records passages that are copies at every length from `shortest` to `longest` lines.
-fn Search.propose(edit self, firsts: [Size], shortest: Size, longest: Size, seed_apart: [Size]) {
-  apart = without_overlaps(firsts, shortest)
+fn least_reach(members: [Member]) -> Size {
+  members.map(member => member.reach).min() else panic("there are members")
+}
 
-  // Code that repeats back to back matches itself, shifted by one repeat. Four repeats are best
-  // reported as four copies, and not also as two copies of twice the size. So passages that overlap
-  // only grow for as long as they can be cut where the seed's were.
-  is_made_of_repeats = apart.size < firsts.size and apart != seed_apart
-  if apart.size < 2 or is_made_of_repeats { return }
+// How far two members that overlap at `count` lines both reach. Until then the group only makes
+// bigger bundles of repeats, so those lengths can all be passed over in one step.
+fn overlap_reach(members: [Member], count: Size) -> Size {
+  var reach = 0
+  for next in 1..members.size {
+    (earlier, later) = (members[next - 1], members[next])
+    if later.first < earlier.first + count { reach = max(reach, min(earlier.reach, later.reach)) }
+  }
 
+  reach
+}
+
+// Records the passages at `apart`, which are copies of those at `firsts` for up to `longest` lines.
+fn Search.propose(edit self, firsts: [Size], take apart: List<Size>, longest: Size) {
   var count = longest
   for next in 1..apart.size { count = min(count, apart[next] - apart[next - 1]) }
   overlapped =
