@@ -13,13 +13,14 @@ rng = random.Random(1)
 LINE_COUNT = 60_000
 
 
-def search(sources, timeout=None):
+def search(sources, options=(), timeout=None):
     with tempfile.TemporaryDirectory(dir=".") as folder:
         for number, source in enumerate(sources):
             with open(f"{folder}/{number}.py", "w") as file:
                 file.write(source)
 
-        return subprocess.run([os.environ["PROGRAM"], folder], capture_output=True, text=True, timeout=timeout)
+        command = [os.environ["PROGRAM"], *options, folder]
+        return subprocess.run(command, capture_output=True, text=True, timeout=timeout)
 
 
 def statement():
@@ -31,9 +32,9 @@ assert search(["".join(statement() for _ in range(LINE_COUNT))]).returncode == 0
 limit = 5 * (time.monotonic() - started)
 
 
-def check(shape, sources, status, ending):
+def check(shape, sources, status, ending, options=()):
     try:
-        run = search(sources, limit)
+        run = search(sources, options, limit)
     except subprocess.TimeoutExpired:
         raise SystemExit(f"{shape}: took over five times as long as ordinary code")
 
@@ -59,3 +60,6 @@ for period, file_count in [(1, 2), (2, 1), (3, 3), (7, 2)]:
 
 functions = "".join(f"def f{n}(a):\n    return {n}\n" for n in range(LINE_COUNT // 2))
 check("a run of functions", [functions], 0, "1 family of copies in 1 file.\n")
+
+links = "".join(f"C = '{n % 2}.example.org/the/same/long/path/{n:05}'\n" for n in range(LINE_COUNT))
+check("values that look alike once they're cut", [links], 0, "1 family of copies in 1 file.\n", ["-m", "3"])
