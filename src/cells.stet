@@ -10,13 +10,13 @@ pub fn fit(values: [Str]) -> List<Text> {
     values.map(value => printf.replace_control_chars(value.replace("\n", "↵")).char_list())
   skipped = if flattened.all(chars => chars.size <= max_chars) { 0 } else { dull_start(flattened) }
 
-  var look_alikes = Map<Text, List<Str>>(), cells = List<Text>()
+  var look_alikes = Map<Text, Map<Text, Size>>(), cells = List<Text>()
   for at, chars in flattened {
     cell = excerpt(chars, skipped)
-    edit alike = look_alikes.get_or_insert(cell, [])
-    alike.push_unique(values[at])
-    position = alike.find(values[at]) else panic("it was just added")
-    cells.push(if position == 0 { cell } else { "{cell} (variant {position + 1})" })
+    edit variants = look_alikes.get_or_insert(cell, Map())
+    next = variants.size + 1
+    variant = variants.get_or_insert(values[at], next)
+    cells.push(if variant == 1 { cell } else { "{cell} (variant {variant})" })
   }
 
   cells
