@@ -38,14 +38,20 @@ pub type Code {
 
 pub fn Code.new() -> Code { Code {} }
 
+// Whether the last file starts at the token `start`, and has just the kinds and texts of `lexemes`.
+pub spec fn Code.ends_with_file(self, lexemes: [Lexeme], start: Int) -> Bool {
+  @file_starts.last() == start
+    and @tokens.size == start + lexemes.size
+    and every at, lexeme in lexemes {
+      token = @tokens[start + at]
+      token.kind == lexeme.kind and @texts[token.spelling] == lexeme.text
+    }
+}
+
 // Adds one token for each lexeme.
 pub fn Code.add_file(edit self, lexemes: [Lexeme]) {
   claim @file_starts == old @file_starts + [(old @tokens).size]
-  claim @tokens.size == (old @tokens).size + lexemes.size
-  claim every at, lexeme in lexemes {
-    token = @tokens[(old @tokens).size + at]
-    token.kind == lexeme.kind and @texts[token.spelling] == lexeme.text
-  }
+  claim @ends_with_file(lexemes, (old @tokens).size)
 
   // The earlier files' tokens keep their texts.
   claim (old @tokens).is_prefix_of(@tokens) and (old @texts).is_prefix_of(@texts)

@@ -11,9 +11,14 @@ pub type Corpus {
 
 pub fn Corpus.new() -> Corpus { Corpus {} }
 
-// A file that can't be tokenized adds nothing.
+// Adds every token of `source`. If it can't be tokenized, this fails and adds nothing.
 pub fn Corpus.add(edit self, name: Str, source: [u8]) {
   claim if fails { identical(self, old self) }
+  claim if succeeds {
+    any Tokenizer.read(given) returned lexemes {
+      given == source and @code.ends_with_file(lexemes, (old @code.tokens).size)
+    }
+  }
 
   lexemes = Tokenizer.read(source)
   @names.push(name)

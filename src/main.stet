@@ -22,6 +22,7 @@ Options is cli.Cli { folder as "FOLDER", min_tokens as "-m --min-tokens N" }
 // Adds the Python files below `folder`. Returns a line for each thing that it had to skip.
 fn read_folder(folder: Path, edit found: Corpus) -> List<LogLine> {
   claim if succeeds and (io.read failed _ or Corpus.add failed _) { not result.is_empty() }
+  claim after io.read(_) returned bytes { Corpus.add(source: bytes[..]) called }
 
   var problems = List<LogLine>()
   entries =
@@ -54,6 +55,15 @@ fn main() -> u8 {
 
   claim if result == 0 {
     every read_folder(_, _) returned skipped { skipped.is_empty() }
+  }
+
+  // What's reported is what the proved checks passed, for this code and the user's minimum.
+  claim before report.describe(reported, families) {
+    any selection.find_families(searched, min_words) returned checked {
+      families == checked[..]
+        and identical(searched, reported.code)
+        and any cli.read<Options>(_) returned given { min_words == given.min_tokens }
+    }
   }
 
   options = cli.read<Options>("copied-blocks") catch e { return cli.report(e) }
