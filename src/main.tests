@@ -124,3 +124,10 @@ test "a report that can't be written is an error, whether or not a file was skip
   expect run("shop -m 10") == 2
   expect Log.lines.any(line => line.starts_with("copied-blocks: the report is incomplete: "))
 }
+
+test "whatever fails, a status of 0 comes with the full report, and any other with a reason" {
+  status = simulate(() => run("shop -m 10"))
+  expect (status == 0) == Log.lines.is_empty()
+  if status == 0 { expect Stdout.out == expected }
+  if status == 1 { expect Stdout.out.contains(" of copies in ") }
+}

@@ -1,3 +1,4 @@
+import random
 import ./family { Family }
 import ./helpers { Samples, code_of, source_of }
 
@@ -47,6 +48,20 @@ test "it agrees with the proved check" (samples: Samples) {
         expect family.passes_check(code.tokens) == (count <= common)
         expect (matcher.pattern(a, 0, count) == matcher.pattern(b, 0, count)) == (count <= common)
       }
+    }
+  }
+}
+
+test "what it remembers never changes an answer, in whatever order it's asked" {
+  lines = ["a = a\n", "a = b\n"]
+  for number in 0..2.pow(8) {
+    code = code_of([List.filled_by(8, place => lines[number / 2.pow(place) % 2]).join("")])
+    var matcher = Matcher.new(code), rng = random.new(u64(number))
+    for _ in 0..100 {
+      b = 1 + rng.below(7)
+      a = rng.below(b)
+      var fresh = Matcher.new(code)
+      expect matcher.common_lines(a, b) == fresh.common_lines(a, b)
     }
   }
 }
