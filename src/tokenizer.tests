@@ -191,6 +191,11 @@ test "a zero byte is refused in code, and passed over in a comment" {
   expect shown("if a:\n  b\n# \0") == shown("if a:\n  b")
 }
 
+test "an f-string that's never closed is refused" {
+  source = each("if a:\n  f'''\{)\nb\n", " f'''\{)\n# note: 0")
+  expect shown(source) fails NotPython { .. }
+}
+
 test "damaged code is read or refused, and never ends the search" (
   samples: Samples,
   damage: List<(u8, u8)>,
