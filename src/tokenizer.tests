@@ -196,14 +196,29 @@ test "an f-string that's never closed is refused" {
   expect shown(source) fails NotPython { .. }
 }
 
-test "damaged code is read or refused, and never ends the search" (
+fn expect_read_to_end_or_refused(source: [u8]) {
+  lexemes = Tokenizer.read(concat([source, "\nlast\n"])) catch NotPython(error) {
+    expect error.row >= 1 and not error.reason.is_empty()
+    return
+  }
+
+  expect lexemes.any(lexeme => lexeme.text == "last")
+}
+
+test "damaged code is read to its end or refused, and never ends the search" (
   samples: Samples,
   damage: List<(u8, u8)>,
 ) {
   var source = copy source_of(samples).bytes
   for (at, byte) in damage { source.insert(Int(at) % (source.size + 1), byte) }
-  _ = Tokenizer.read(source) catch NotPython(error) {
-    expect error.row >= 1 and not error.reason.is_empty()
+  expect_read_to_end_or_refused(source)
+}
+
+test "so is any short jumble of things that open and close" {
+  pieces = ["f'\{", "f'''\{", "'", "'''", "\}", "(", ")", "]", ":", "\\", "#", "\n", "\n "]
+  for number in 0..pieces.size.pow(3) {
+    jumble = List.filled_by(3, place => pieces[number / pieces.size.pow(place) % pieces.size])
+    expect_read_to_end_or_refused("if a:\n  {jumble.join("")}")
   }
 }
 
