@@ -105,6 +105,9 @@ def whole_tokens(lines: list[str]) -> Iterator[tokenize.TokenInfo]:
         elif not open_strings:
             yield token
 
+    if open_strings:
+        raise NotPython(open_strings[0][0], "unclosed string")
+
 
 def raw_tokens(lines: list[str]) -> Iterator[tokenize.TokenInfo]:
     """Runs tokenize, around the faults of its versions. Use `text_of` for a token's text.
@@ -122,10 +125,13 @@ def raw_tokens(lines: list[str]) -> Iterator[tokenize.TokenInfo]:
                 lines[at + 1] = lone[1] + lines[at + 1].lstrip(" \t\f")
             yield "\n" if lone else MASKED.sub("z", line)
 
-    for token in tokenize.generate_tokens(shown_lines().__next__):
-        if token.type in (tokenize.NEWLINE, tokenize.NL):
-            ended = token.start[0]
-        yield token
+    try:
+        for token in tokenize.generate_tokens(shown_lines().__next__):
+            if token.type in (tokenize.NEWLINE, tokenize.NL):
+                ended = token.start[0]
+            yield token
+    except SystemError:  # From 3.12 on, this is how it reports some broken code.
+        raise NotPython(min(ended + 1, len(lines)), "tokenize failed here or further on")
 
 
 def text_of(token: tokenize.TokenInfo, lines: list[str]) -> str:
