@@ -4,6 +4,17 @@
 - **Is a passage any run of tokens, or whole lines?** The spec doesn't say. Here it's whole logical
   lines, since those can be moved to a helper. So a long expression that was pasted into two
   different kinds of statement isn't found.
+- **Should the names inside an f-string be matched?** Here an f-string is one literal, as it is to
+  tokenize 3.11, and is compared as it's spelled. So if a copy renames `total` to `due` but still
+  prints `f"{total}"`, it's called a copy, and the table has no row for that string. Matching those
+  names would refuse that copy, and also any whose messages mention different things.
+- **Is an attribute the same name as a variable that's spelled like it?** Here it is, and so are
+  built-ins, keyword arguments, and the `match` and `case` of a match statement. So if a copy turns
+  `self.name = name` into `self.name = title`, `name` has two partners, and that copy isn't found.
+- **Should tables of constants be left out?** By the spec's rules they're copies of each other, so
+  they're reported, and can swamp the rest: 120 tables of different lengths (86 KB) can print 10 MB.
+- **What about links?** A symbolic link is passed over with no message, even if it leads to code
+  outside the folder. Two hard links to one file are two files, and so are copies of each other.
 - **How short can a copy be?** The spec gives no size. It's 50 tokens, unless `--min-tokens` says
   otherwise.
 - **Is a docstring a comment?** Here it's a literal, as it is to tokenize. Rewording one changes no
@@ -29,11 +40,10 @@
 
 ## Other rules
 - A passage's size counts its names, literals, keywords and operators.
-- Attributes and built-ins are names like any other, and share one correspondence with variables.
 - Spellings that Python takes for one name, such as `ﬁle` and `file`, are one name. It's shown as
   its file first spells it.
-- Numbers, strings, `True`, `False` and `None` are literals, and any literal matches any other. An
-  f-string is one literal, so the names inside it are shown but not matched.
+- Numbers, strings, `True`, `False` and `None` are literals, and any literal matches any other. The
+  minus of `-1` is an operator, so `-1` doesn't match `1`.
 - A file with a bracket that closes nothing, or with a name that Python doesn't allow, is skipped as
   one that can't be tokenized.
 - The blocks within two copies have to agree, but the copies may be indented differently.

@@ -29,9 +29,10 @@ It exits with 0 after a full search, whether or not it found copies. If a file o
 read, or a file can't be tokenized, it says so on standard error, reports on the rest and exits with
 1. It exits with 2 for a wrong command line, or if it can't read FOLDER or write the report.
 
-Python's own library (1,788 files, with its tests) takes about 20 seconds and 220 MB. An unbroken
-run of statements of one shape takes time by the square of its length: 3 seconds for 20,000 of them,
-and 40 for 80,000.
+Python's own library (1,788 files, with its tests) takes 20 to 50 seconds, depending on the machine,
+and 220 MB. Two odd shapes take time by the square of their length: a run of statements that are
+each just a literal (20 seconds for 50,000), and with Python 3.11, a string of many megabytes and
+many lines.
 
 ## What's proved
 The proofs start from the tokens that Python hands over, and stop before the report is laid out.
@@ -40,7 +41,10 @@ The proofs start from the tokens that Python hands over, and stop before the rep
   names and literals, each name in one corresponds to exactly one name in the other, and they don't
   overlap. Each member has the minimum number of tokens, and lies in one file. The search itself
   isn't proved. If it proposed a family that broke these rules, the program would stop and print no
-  report. The checks accept every family that keeps them.
+  report. The checks accept every family that keeps them. An f-string counts as one literal, so
+  this says nothing of the names inside it.
+- **What's checked is what's reported.** The families that are handed over to be laid out are just
+  those that passed, for the same code, and for the minimum that the command line gave.
 - **The differences** worked out for a family include every token that varies between its members,
   with each member's own spelling, and none that doesn't vary. Each way of varying is listed once,
   at its first use, and in the order of those uses.
@@ -48,8 +52,9 @@ The proofs start from the tokens that Python hands over, and stop before the rep
   token keeps the kind and the text that it was added with, and two have the same number exactly
   when they have the same text.
 - **The exit status** of a search is only 0 or 1 if the whole report was written. It's only 0 if
-  every file that the program tried to read was read and tokenized. A file that can't be tokenized
-  adds nothing to the search.
+  every file that the program tried to read was read and tokenized. Each file that's read is given
+  whole to the tokenizer, and all of its tokens are added to the search. A file that can't be
+  tokenized adds nothing.
 
 ## What's only tested
 - No copy is missed, and no family is contained in another. On small programs, many of them full of
@@ -57,7 +62,10 @@ The proofs start from the tokens that Python hands over, and stop before the rep
   only the tokenizer. Apart from that, any two copies that don't overlap have to be connected by a
   family. The same tests check that passages are whole lines, and where they may run and end.
 - Comments and blank lines don't change the copies.
-- Tokenizing, which Python does in a sandbox, and which words are names, keywords or literals.
+- Tokenizing, which Python does in a sandbox, and which words are names, keywords or literals. That
+  includes encodings, names in other scripts, and that damaged code is read to its end or refused.
+  The tests use the Python that builds the program, so set `PYTHON` to try another version.
+- Runs of repeats, long lines and long names take about as long as other code of their size.
 - Reading the command line, choosing the files, reporting a folder that can't be read, and naming
   what's skipped.
 - Printing the locations and tables. On small programs, each line of the report is compared with the
