@@ -131,3 +131,216 @@ test "whatever fails, a status of 0 comes with the full report, and any other wi
   if status == 0 { expect Stdout.out == expected }
   if status == 1 { expect Stdout.out.contains(" of copies in ") }
 }
+
+// Searches a.py, b.py and c.py, or as many as there are sources. None of them may be skipped.
+fn report_on(sources: [Str], min_tokens: Int) -> Text {
+  for at, source in sources { Fs.write_file("src/{["a", "b", "c"][at]}.py", "{source}\n") }
+  expect run("--min-tokens {min_tokens} src") == 0 and Log.lines.is_empty()
+  Stdout.out.utf8() else panic("a report is text")
+}
+
+test "a rename that missed an f-string is shown" {
+  a = """
+    def bill(items):
+        total = sum(items)
+        print(f"Total: \{total}")
+        return total
+    """
+
+  b = """
+    def owe(lines):
+        due = sum(lines)
+        print(f"Total: \{total}")
+        return due
+    """
+
+  expect report_on([a, b], 15) == """
+    Family 1: 2 copies of 18 tokens
+      #1  a.py:1-4
+      #2  b.py:1-4
+
+      line in #1  kind       #1     #2
+      1           name       bill   owe
+      1           name       items  lines
+      2           name       total  due
+      3           unrenamed  total  total
+
+    1 family of copies in 2 files.
+
+    """
+}
+
+test "a name is unrenamed once, where its first string starts, whichever copy has that name" {
+  a = """
+    def owe(items):
+        due = sum(items)
+        print(F\"\"\"Sum
+        \{total}\"\"\")
+        log(f"\{total=}", 1)
+        return due
+    """
+
+  b = """
+    def bill(items):
+        total = sum(items)
+        print(F\"\"\"Sum
+        \{total}\"\"\")
+        log(f"\{total=}", 2)
+        return total
+    """
+
+  c = """
+    def cost(items):
+        total = sum(items)
+        print(F\"\"\"Sum
+        \{total}\"\"\")
+        log(f"\{total=}", 2)
+        return total
+    """
+
+  expect report_on([a, b, c], 22) == """
+    Family 1: 3 copies of 24 tokens
+      #1  a.py:1-6
+      #2  b.py:1-6
+      #3  c.py:1-6
+
+      line in #1  kind       #1     #2     #3
+      1           name       owe    bill   cost
+      2           name       due    total  total
+      3           unrenamed  total  total  total
+      5           literal    1      2      2
+
+    1 family of copies in 3 files.
+
+    """
+}
+
+test "attributes, widths and nested f-strings are unrenamed in the order that they're written" {
+  a = """
+    def show(unit, width, row):
+        row.total += 1
+        print(rf"\{row.total:>\{width}} \{f'\{unit}'} \{other}")
+    """
+
+  b = """
+    def show(sign, size, line):
+        line.due += 1
+        print(rf"\{row.total:>\{width}} \{f'\{unit}'} \{other}")
+    """
+
+  expect report_on([a, b], 15) == """
+    Family 1: 2 copies of 19 tokens
+      #1  a.py:1-3
+      #2  b.py:1-3
+
+      line in #1  kind       #1     #2
+      1           name       unit   sign
+      1           name       width  size
+      1           name       row    line
+      2           name       total  due
+      3           unrenamed  row    row
+      3           unrenamed  total  total
+      3           unrenamed  width  width
+      3           unrenamed  unit   unit
+
+    1 family of copies in 2 files.
+
+    """
+}
+
+test "an f-string's text, plain strings, conversions and formats hold no names" {
+  a = """
+    def show(total, r, d, row):
+        print(f"total \{\{total}} \{row['total']!r} \{count:d}", "\{total}")
+        return total + r + d
+    """
+
+  b = """
+    def show(due, s, e, row):
+        print(f"total \{\{total}} \{row['total']!r} \{count:d}", "\{total}")
+        return due + s + e
+    """
+
+  expect report_on([a, b], 15) == """
+    Family 1: 2 copies of 24 tokens
+      #1  a.py:1-3
+      #2  b.py:1-3
+
+      line in #1  kind  #1     #2
+      1           name  total  due
+      1           name  r      s
+      1           name  d      e
+
+    1 family of copies in 2 files.
+
+    """
+}
+
+test "an f-string that varies has only its literal row" {
+  a = """
+    def bill(items):
+        total = sum(items)
+        print(f"Total: \{total}")
+        return total
+    """
+
+  b = """
+    def owe(items):
+        due = sum(items)
+        print(f"Total: \{due}")
+        return due
+    """
+
+  c = """
+    def cost(items):
+        price = sum(items)
+        print(f"Total: \{total}")
+        return price
+    """
+
+  expect report_on([a, b, c], 15) == """
+    Family 1: 3 copies of 18 tokens
+      #1  a.py:1-4
+      #2  b.py:1-4
+      #3  c.py:1-4
+
+      line in #1  kind     #1                 #2               #3
+      1           name     bill               owe              cost
+      2           name     total              due              price
+      3           literal  f"Total: \{total}"  f"Total: \{due}"  f"Total: \{total}"
+
+    1 family of copies in 3 files.
+
+    """
+}
+
+test "names that were swapped are both unrenamed" {
+  a = """
+    def span(low, high):
+        print(f"\{high} over \{low}")
+        return high - low
+    """
+
+  b = """
+    # Swapped.
+
+    def span(high, low):
+        print(f"\{high} over \{low}")
+        return low - high
+    """
+
+  expect report_on([a, b], 15) == """
+    Family 1: 2 copies of 16 tokens
+      #1  a.py:1-3
+      #2  b.py:3-5
+
+      line in #1  kind       #1    #2
+      1           name       low   high
+      1           name       high  low
+      2           unrenamed  high  high
+      2           unrenamed  low   low
+
+    1 family of copies in 2 files.
+
+    """
+}
