@@ -1,6 +1,7 @@
-import ./helpers { Samples, source_of }
+import ./helpers { Part, Samples, f_string_of, names_of, source_of }
 import ./plain { Program, is_word }
 import ./selection
+import ./tokenizer { Lexeme }
 
 fn corpus_of(files: [(Str, Str)]) -> Corpus {
   var result = Corpus.new()
@@ -61,8 +62,47 @@ test "a copy's lines run to the end of a string that closes it" {
   expect report.contains("#1  a.py:1-2\n") and report.contains("#2  a.py:3-3\n")
 }
 
+// The names that a test has put inside each of its f-strings.
+type NamesByString = Map<Text, List<Text>>
+
+data ExpectedRow { offset: Size, kind: Text, values: List<Text> }
+
+fn expected_rows(members: [[Lexeme]], inside: NamesByString) -> List<ExpectedRow> {
+  columns = List.filled_by(members[0].size, offset => ExpectedRow {
+    offset,
+    kind: members[0][offset].kind.name,
+    values: members.map(member => copy member[offset].text),
+  })
+
+  name_rows = columns.filter(column => column.kind == "name" and Set.of(column.values).size > 1)
+  var rows = List<ExpectedRow>()
+  for column in columns {
+    if Set.of(column.values).size > 1 {
+      rows.push(column)
+    } else if inside.get(column.values[0]) is some(names) {
+      for name in names {
+        if not name_rows.any(row => row.values.has(name)) { continue }
+        values = List.filled(members.size, name)
+        rows.push(ExpectedRow { offset: column.offset, kind: "unrenamed", values })
+      }
+    }
+  }
+
+  var first_uses = List<ExpectedRow>()
+  for row in rows {
+    if first_uses.all(earlier => earlier.values != row.values) { first_uses.push(row) }
+  }
+
+  first_uses
+}
+
 // What a family's part of the report has to say, worked out from the lexemes' own texts and rows.
-fn expected_lines(program: Program, number: Int, found: Family) -> List<Text> {
+fn expected_lines(
+  program: Program,
+  inside: NamesByString,
+  number: Int,
+  found: Family,
+) -> List<Text> {
   members = found.starts.map(start => program.lexemes[start..start + found.size])
   words = members[0].count(is_word).with_noun("token", "tokens")
   var lines: List<Text> = ["Family {number}: {members.size} copies of {words}"]
@@ -71,22 +111,35 @@ fn expected_lines(program: Program, number: Int, found: Family) -> List<Text> {
     lines.push("#{at + 1} {file}.py:{member[0].row}-{member[found.size - 1].row}")
   }
 
-  columns = List.filled_by(found.size, offset => members.map(member => copy member[offset].text))
-  first_uses = List
-    .filled_by(found.size, offset => offset)
-    .filter(offset => Set.of(columns[offset]).size > 1 and columns.find(columns[offset]) == offset)
-
-  if first_uses.is_empty() { return lines + ["Nothing varies."] }
+  rows = expected_rows(members, inside)
+  if rows.is_empty() { return lines + ["Nothing varies."] }
   for part in List.filled_by(members.size, at => at).chunks(4) {
     lines.push("line in #{part[0] + 1} kind {part.map(at => "#{at + 1}").join(" ")}")
-    for offset in first_uses {
-      lexeme = members[part[0]][offset]
-      values = part.map(at => columns[offset][at][..]).join(" ")
-      lines.push("{lexeme.row} {lexeme.kind.name} {values}")
+    for row in rows {
+      values = part.map(at => row.values[at][..]).join(" ")
+      lines.push("{members[part[0]][row.offset].row} {row.kind} {values}")
     }
   }
 
   lines
+}
+
+fn expect_whole_report(sources: [Text], inside: NamesByString) {
+  var all_files = Corpus.new()
+  for at, source in sources { all_files.add("{at}.py", source) }
+  families = selection.find_families(all_files.code, 5)
+
+  program = Program.new(sources)
+  var expected = List<Text>()
+  for at, found in families {
+    expected.append(expected_lines(program, inside, at + 1, found))
+  }
+
+  count = families.size.with_noun("family", "families")
+  expected.push("{count} of copies in {sources.size} files.")
+
+  printed = describe(all_files, families).lines().filter(line => not line.is_blank())
+  expect printed.map(line => line.words().list().join(" ")) == expected
 }
 
 test "every family is printed, with all of its places and differences" (
@@ -95,17 +148,41 @@ test "every family is printed, with all of its places and differences" (
   last: Samples,
 ) {
   renamed = source_of(pasted + last).replace("b", "x").replace("(a", "(y").replace("1", "2")
-  sources = [source_of(first + pasted), "", renamed]
-  all_files = corpus_of([("0.py", sources[0]), ("1.py", sources[1]), ("2.py", sources[2])])
-  families = selection.find_families(all_files.code, 5)
+  expect_whole_report([source_of(first + pasted), "", renamed], Map())
+}
 
-  program = Program.new(sources)
-  var expected = List<Text>()
-  for at, found in families { expected.append(expected_lines(program, at + 1, found)) }
-  expected.push("{families.size.with_noun("family", "families")} of copies in 3 files.")
+// Each of these is a name in some Part, and only looks like one in another.
+type Variable = a | b | r | f | e1 | dagger
 
-  printed = describe(all_files, families).lines().filter(line => not line.is_blank())
-  expect printed.map(line => line.words().list().join(" ")) == expected
+// A line that assigns an f-string, which is kept in every copy or is reworded in the last.
+type Message = kept(List<Part>) | reworded
+type Assignments = List<(Variable, Message)> where it.size <= 8
+
+// For each copy, how many places its variables are moved along. Equal shifts rename nothing.
+type Shifts = List<u8> where 2 <= it.size <= 6
+
+test "every renamed name in an f-string leaves a sign, and nothing else does" (
+  assignments: Assignments,
+  shifts: Shifts,
+) {
+  var sources = List<Text>(), inside = Map<Text, List<Text>>()
+  for member, shift in shifts {
+    var source = "del a\n".repeat(member % 3)
+    for (variable, message) in assignments {
+      parts: List<Part> = match message {
+        :kept(given) => given
+        :reworded => if member == shifts.size - 1 { [:width] } else { [:comparison] }
+      }
+
+      target = Variable.all[(Int(variable) + shift) % Variable.all.size]
+      source.add("{target.name} = {f_string_of(parts)}\n")
+      inside[f_string_of(parts)] = names_of(parts)
+    }
+
+    sources.push(source)
+  }
+
+  expect_whole_report(sources, inside)
 }
 
 // What may follow a line's code, up to where the next line starts.
