@@ -4,10 +4,6 @@
 - **Is a passage any run of tokens, or whole lines?** The spec doesn't say. Here it's whole logical
   lines, since those can be moved to a helper. So a long expression that was pasted into two
   different kinds of statement isn't found.
-- **Should the names inside an f-string be matched?** Here an f-string is one literal, as it is to
-  tokenize 3.11, and is compared as it's spelled. So if a copy renames `total` to `due` but still
-  prints `f"{total}"`, it's called a copy, and the table has no row for that string. Matching those
-  names would refuse that copy, and also any whose messages mention different things.
 - **Is an attribute the same name as a variable that's spelled like it?** Here it is, and so are
   built-ins, keyword arguments, and the `match` and `case` of a match statement. So if a copy turns
   `self.name = name` into `self.name = title`, `name` has two partners, and that copy isn't found.
@@ -35,8 +31,11 @@
 2. A passage is never matched with text that overlaps it.
 3. Changing comments or blank lines never changes which passages are called copies.
 4. No copy is missed, and no family is printed that a larger one already contains.
-5. The table shows everything that differs between the copies, and nothing that doesn't.
+5. The table shows everything that differs between the copies, and apart from its `unrenamed` rows,
+   nothing that doesn't.
 6. A file that couldn't be searched is never passed over in silence.
+7. If a family renames a name, no well-formed f-string that uses that name goes without a sign in
+   the table.
 
 ## Other rules
 - A passage's size counts its names, literals, keywords and operators.
@@ -60,5 +59,15 @@
   that shares lines with the second.
 - The table has one row for each distinct way of varying, at its first use. Local variables are
   listed too, and literals are compared as they're spelled, so `'a'` differs from `"a"`.
+- An f-string is one literal. A name gets an `unrenamed` row if it's inside an f-string that's spelled
+  the same in every member, and is also any member's value in a `name` row. It gets one in a family,
+  at the line where the first such string starts. Rows are in the order of the code, even within one
+  string. An f-string that varies has only its `literal` row.
+- An `unrenamed` row spells its name as the first `name` row with that name does, in every cell, even
+  if the string has another spelling of it.
+- The names inside an f-string are those of the code in its braces, including attributes, keyword
+  arguments, nested f-strings and the `width` of `{x:{width}}`. Its plain text, `{{x}}`, `\N{DASH}`,
+  a plain string or a comment in the braces, `!r` and `:d` hold none. A malformed f-string may give
+  rows or not, and its file is searched so long as it can be tokenized.
 - A table has at most four copies, and a larger family's goes on below. A value is cut to 32
   characters, and is marked `(variant N)` if that would make it look like a different value.

@@ -21,6 +21,12 @@ and tmp/main.foreign, which has to stay beside it.
 
     1 family of copies in 2 files.
 
+A row of the kind `unrenamed` warns of a rename that may have missed an f-string. If a copy turns
+`total` into `due`, and both print `f"Total: {total}"` on line 3, the table has:
+
+      2           name       total  due
+      3           unrenamed  total  total
+
 It searches the `.py` files in the folder and below it, apart from symbolic links and folders whose
 names start with a dot. Copies are whole logical lines, of at least 50 tokens unless you pass
 `--min-tokens N`. The longest come first. NOTES.md has the finer rules.

@@ -4,10 +4,12 @@ import ./tokenizer { Tokenizer }
 
 pub type Corpus {
   pub readonly code: Code = Code.new(),
-  rows: List<Size> = [],   // by token
-  names: List<Text> = [],  // by file
+  pub readonly names_in: List<List<Text>> = [],  // by spelling
+  rows: List<Size> = [],                         // by token
+  names: List<Text> = [],                        // by file
 }
   claim @rows.size == @code.tokens.size and @names.size == @code.file_starts.size
+  claim @names_in.size == @code.texts.size
 
 pub fn Corpus.new() -> Corpus { Corpus {} }
 
@@ -24,6 +26,7 @@ pub fn Corpus.add(edit self, name: Str, source: [u8]) {
   @names.push(name)
   @rows.append(lexemes.map(lexeme => lexeme.row))
   @code.add_file(lexemes)
+  @names_in.append(Tokenizer.names_in(@code.texts[@names_in.size..]))
 }
 
 pub fn Corpus.file_count(self) -> Size { @names.size }

@@ -32,28 +32,30 @@ pub fn source_of(samples: [Sample]) -> Text { samples.map(sample => sample.sourc
 
 // Each kind of thing that an f-string can hold, with the names that Python finds there. Any run of
 // them makes a well-formed one between `f"""` and `"""`.
-pub table Part  | source: Str                 | names: Str {
-  words         | "a #b's"                    | ""
-  doubled       | `{{a}}`                     | ""
-  character     | `\N{dagger}`                | ""
-  backslashes   | `\\N{dagger}\"`             | "dagger"
-  field         | `{a}`                       | "a"
-  tripled       | `{{{b}}}`                   | "b"
-  attribute     | `{b.r = }`                  | "b r"
-  conversion    | `{a!r}`                     | "a"
-  comparison    | `{a!=r}`                    | "a r"
-  format        | `{a:'>#9b}`                 | "a"
-  width         | `{b:{r}.{a:b}f}`            | "b r a"
-  brackets      | `{r[b:a] + {1: f}[1]:b}`    | "r b a f"
-  call          | `{f(r=lambda b: 1)}`        | "f r b"
-  keywords      | `{r if b else None}`        | "r b"
-  numbers       | `{0xf + 0b1 + 1.e1}`        | ""
-  longer_names  | `{ab + a1 + _a + e1}`       | "ab a1 _a e1"
+pub table Part  | source: Str                    | names: Str {
+  words         | "a #b's"                       | ""
+  doubled       | `{{a}}`                        | ""
+  character     | `\N{dagger}`                   | ""
+  backslashes   | `\\N{dagger}\"`                | "dagger"
+  field         | `{a}`                          | "a"
+  tripled       | `{{{b}}}`                      | "b"
+  attribute     | `{b.r = }`                     | "b r"
+  conversion    | `{a!r}`                        | "a"
+  comparison    | `{a!=r}`                       | "a r"
+  format        | `{a:'>#9b}`                    | "a"
+  width         | `{b:{r}.{a:b}f}`               | "b r a"
+  brackets      | `{r[b:a] + {1: f}[1]:b}`       | "r b a f"
+  call          | `{f(r=lambda b: 1)}`           | "f r b"
+  keywords      | `{r if b else None}`           | "r b"
+  numbers       | `{0xf + 0b1 + 1.e1}`           | ""
+  longer_names  | `{ab + a1 + _a + e1}`          | "ab a1 _a e1"
   plain_strings | `{r'a{b}' + b'}' + '''':a'''}` | ""
-  nested        | `{f'a{r!r:{b}}' + e1}`      | "r b e1"
+  nested        | `{f'a{r!r:{b}}' + e1}`         | "r b e1"
 }
 
-pub fn f_string_of(parts: [Part]) -> Text { `f"""` + parts.map(piece => piece.source).join("") + `"""` }
+pub fn f_string_of(parts: [Part]) -> Text {
+  `f"""` + parts.map(piece => piece.source).join("") + `"""`
+}
 
 pub fn names_of(parts: [Part]) -> List<Text> {
   parts.flat_map(piece => piece.names.words().map(name => "{name}"))

@@ -344,3 +344,8 @@ test "names that were swapped are both unrenamed" {
 
     """
 }
+
+test "a file is still searched if Python would refuse or warn of its f-string" {
+  source = "x = go(f'{each(`{}`, `{a b}`, `{a!}`, `{a +}`, `{a²}`, `\d{a}`, `{1 is 1}`)}')"
+  expect report_on([source, source], 5).starts_with("Family 1: 2 copies of 6 tokens\n")
+}

@@ -3,8 +3,9 @@ import printf
 import unicode
 import ./cells
 import ./corpus { Corpus }
-import ./differences { Difference }
+import ./differences
 import ./family { Family }
+import ./unrenamed
 
 // A larger family's table is printed in parts, one below the other.
 const copies_per_table = 4
@@ -39,19 +40,18 @@ fn locations(corpus: Corpus, found: Family) -> Text {
 }
 
 fn variations(corpus: Corpus, found: Family) -> Text {
-  varying = differences.find_differences(corpus.code.tokens, found)
-  if varying.is_empty() { return "  Nothing varies.\n\n" }
+  findings = findings_in(corpus, found)
+  if findings.is_empty() { return "  Nothing varies.\n\n" }
 
-  values = varying.map(difference => values_of(corpus, difference))
   var text = ""
   for from in 0..found.starts.size by copies_per_table {
     to = min(from + copies_per_table, found.starts.size)
     var rows: List<List<Text>> = [["line in {label(from)}", "kind"]]
     for member in from..to { rows[0].push(label(member)) }
-    for at, difference in varying {
-      token = found.starts[from] + difference.offset
-      var row: List<Text> = ["{corpus.row_of(token)}", "{corpus.code.tokens[token].kind.name}"]
-      row.extend(values[at][from..to])
+    for finding in findings {
+      token = found.starts[from] + finding.offset
+      var row: List<Text> = ["{corpus.row_of(token)}", finding.kind]
+      row.extend(finding.values[from..to])
       rows.push(row)
     }
 
@@ -61,8 +61,29 @@ fn variations(corpus: Corpus, found: Family) -> Text {
   text
 }
 
-fn values_of(corpus: Corpus, difference: Difference) -> List<Text> {
-  cells.fit(difference.spellings.map(spelling => corpus.code.texts[spelling][..]))
+// One row of a family's table, with a value for each member.
+data Finding { offset: Size, kind: Text, values: List<Text> }
+
+fn findings_in(corpus: Corpus, found: Family) -> List<Finding> {
+  tokens = corpus.code.tokens
+  var findings = differences.find_differences(tokens, found).map(difference => Finding {
+    offset: difference.offset,
+    kind: tokens[found.starts[0] + difference.offset].kind.name,
+    values: values_of(corpus, difference.spellings),
+  })
+
+  for missed in unrenamed.find_unrenamed(tokens, corpus.names_in, found) {
+    values = values_of(corpus, List.filled(found.starts.size, missed.spelling))
+    findings.push(Finding { offset: missed.offset, kind: "unrenamed", values })
+  }
+
+  // The sort is stable, so one string's names stay in their order.
+  findings.sort_by_int(finding => finding.offset)
+  findings
+}
+
+fn values_of(corpus: Corpus, spellings: [Size]) -> List<Text> {
+  cells.fit(spellings.map(spelling => corpus.code.texts[spelling][..]))
 }
 
 fn label(member: Size) -> Text { "#{member + 1}" }

@@ -62,6 +62,15 @@ test "a copy's lines run to the end of a string that closes it" {
   expect report.contains("#1  a.py:1-2\n") and report.contains("#2  a.py:3-3\n")
 }
 
+test "an unrenamed name is found in any spelling, and is shown as its name row spells it" {
+  (outside, inside) = each(("ﬁle", "file"), ("file", "ﬁle"), ("\u{b5}", "\u{3bc}"))
+  source = "print(N, f'\{{inside}}')"
+  report =
+    report_on([("a.py", source.replace("N", "x")), ("b.py", source.replace("N", outside))], 5)
+  expect report.lines()[5..8].map(line => line.words().list().join(" "))
+    == ["1 name x {outside}", "1 unrenamed {outside} {outside}", ""]
+}
+
 // The names that a test has put inside each of its f-strings.
 type NamesByString = Map<Text, List<Text>>
 
@@ -116,7 +125,10 @@ fn expected_lines(
   for part in List.filled_by(members.size, at => at).chunks(4) {
     lines.push("line in #{part[0] + 1} kind {part.map(at => "#{at + 1}").join(" ")}")
     for row in rows {
-      values = part.map(at => row.values[at][..]).join(" ")
+      // How long values are cut is left to cells.tests.
+      is_long = row.values.any(value => value.char_count() > 32)
+      shown = if is_long { cells.fit(row.values.map(value => value[..])) } else { row.values }
+      values = part.map(at => shown[at][..]).join(" ")
       lines.push("{members[part[0]][row.offset].row} {row.kind} {values}")
     }
   }

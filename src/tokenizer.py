@@ -6,7 +6,7 @@ import keyword
 import re
 import tokenize
 import unicodedata
-from collections.abc import Iterator
+from collections.abc import Iterable, Iterator
 
 # stet writes this package.
 from stet import Kind, Lexeme, NotPython
@@ -20,6 +20,15 @@ STRING_ENDS = {n for n, name in tokenize.tok_name.items() if name.endswith("STRI
 BAD_BYTE = re.compile(r"[\udc80-\udcff]")  # as surrogateescape decodes one
 LONE_BACKSLASH = re.compile(r"(?:[ \t]*\f)*([ \t]*)\\\n")  # a form feed starts the indent over
 MASKED = re.compile(r"[^\x01-\x7f]")
+F_STRING = re.compile(r"""(?i:fr?|rf)['"]""")
+TEXT_MARK = re.compile(r"""\\[^{}]|[{}'"]""")  # a backslash can't escape a brace
+CHARACTER_NAME = re.compile(r"(?:\{[\w -]*\})?")  # as in \N{EM DASH}
+CODE_MARK = re.compile("|".join([
+    r"(?P<prefix>(?i:[bf]r?|r[bf]?|u)?)(?P<quote>'{3}|\"{3}|['\"])",
+    tokenize.Number,
+    r"(?P<word>[\w\x80-\U0010ffff]+)",
+    r"![rsa]|#.*|[][(){}:]",
+]))
 
 
 def read(source: bytes) -> list[Lexeme]:
@@ -84,7 +93,7 @@ def lexeme(token: tokenize.TokenInfo, lines: list[str], names: dict[str, str]) -
     if token.type == tokenize.NAME and text in WORDS:
         return Lexeme(WORDS[text], text, row)
     if token.type == tokenize.NAME and text.isidentifier():
-        return Lexeme(Kind.name_, names.setdefault(unicodedata.normalize("NFKC", text), text), row)
+        return Lexeme(Kind.name_, names.setdefault(normal_form(text), text), row)
     if token.type == tokenize.OP:
         return Lexeme(Kind.syntax, text, row)
     if token.type in (tokenize.NUMBER, tokenize.STRING) and not BAD_BYTE.search(text):
@@ -139,3 +148,60 @@ def text_of(token: tokenize.TokenInfo, lines: list[str]) -> str:
     if first == last:
         return lines[first - 1][start:end]
     return "".join([lines[first - 1][start:], *lines[first : last - 1], lines[last - 1][:end]])
+
+
+def names_in(texts: list[str]) -> list[list[str]]:
+    return [[normal_form(word) for word in words_in(text) if word not in WORDS] for text in texts]
+
+
+def normal_form(name: str) -> str:
+    return unicodedata.normalize("NFKC", name)
+
+
+def words_in(text: str) -> Iterable[str]:
+    if text.isidentifier():
+        return [text]
+    return words_in_braces(text) if F_STRING.match(text) else []
+
+
+def words_in_braces(literal: str) -> Iterator[str]:
+    """Finds the names and keywords of the code in an f-string, in one pass that can't fail.
+
+    tokenize 3.11 doesn't look inside one. ast does, but it prints warnings, gives up on a long
+    expression, and in 3.11 takes time by the square of the number of braces.
+    """
+    # What's open, innermost last, each with the prefix and the quote of the string that it's in.
+    # A field is the code in a pair of braces, and its format is what follows the colon.
+    stack = [("outside", "", "")]
+    at = 0
+    while True:
+        place, prefix, quote = stack[-1]
+        is_text = place in ("string", "format")
+        found = (TEXT_MARK if is_text else CODE_MARK).search(literal, at)
+        if not found:
+            return
+
+        mark, at = found[0], found.end()
+        if not is_text:
+            if found["word"]:
+                yield mark
+            elif found["quote"]:
+                stack.append(("string", found["prefix"].lower(), found["quote"]))
+            elif BRACKETS.get(mark) == 1:
+                stack.append(("brackets", prefix, quote))
+            elif BRACKETS.get(mark) == -1 and place != "outside":
+                stack.pop()
+            elif mark == ":" and place == "field":
+                stack[-1] = ("format", prefix, quote)
+        elif place == "string" and literal.startswith(quote, found.start()):
+            stack.pop()
+            at = found.start() + len(quote)
+        elif "f" in prefix:
+            if mark == "\\N" and "r" not in prefix:
+                at = CHARACTER_NAME.match(literal, at).end()
+            elif mark == "{" and place == "string" and literal.startswith("{", at):
+                at += 1
+            elif mark == "{":
+                stack.append(("field", prefix, quote))
+            elif mark == "}" and place == "format":
+                stack.pop()

@@ -18,4 +18,10 @@ pub data NotPython { row: Size, reason: Text }
 pub port Tokenizer {
   // Comments and blank lines are left out.
   read(source: [u8]) readonly -> List<Lexeme> fails NotPython
+
+  // Gives the names in each token's text, in the order that they're written, and in the normal form
+  // by which Python compares them. A name has itself, and an f-string has those of the code in its
+  // braces. Other tokens have none.
+  names_in(texts: [Text]) readonly -> List<List<Text>>
+    guarded claim result.size == texts.size
 }

@@ -1,6 +1,6 @@
 // These tests call the real tokenize module.
 import codec
-import ./helpers { Samples, source_of }
+import ./helpers { Part, Samples, f_string_of, names_of, source_of }
 
 // Shows the tokens on one line, as in `name:x = literal:1 newline`.
 fn shown(source: [u8]) -> Text {
@@ -231,4 +231,45 @@ test "a bracket that closes nothing is refused, even if a later one evens the co
   (close, open) = each((")", "("), ("]", "["), ("}", "\{"))
   gap = each("", "\n", "# note\n")
   expect shown("f(x)\n{close}\na = 1\n{gap}f(a)\n{open}\n") fails NotPython { row: 2, .. }
+}
+
+fn names_shown(text: Str) -> Text { Tokenizer.names_in([text])[0].join(" ") }
+
+test "a name has itself, in its normal form, and only an f-string has others" {
+  expect names_shown("ﬁle") == "file" and names_shown("ｉｆ") == "if"
+  expect names_shown(each("", "if", "None", "+", "1e5", `'{a}'`, `rb'{a}'`, `'f"{a}"'`)) == ""
+  (prefix, quote) = (each("f", "F", "rf", "fR", "Rf"), each("'", `"`, "'''", `"""`))
+  expect names_shown("{prefix}{quote}a\{ﬁle.ชื่อที่1}{quote}") == "file ชื่อที่1"
+}
+
+test "an f-string has the names of its parts, in order" (parts: List<Part>) {
+  expect Tokenizer.names_in([f_string_of(parts)]) == [names_of(parts)]
+}
+
+test names_shown {
+  `rf'\N{a}\{b}'`          => "a b"
+  `f'{a:{{b}}}{{c}}'`      => "a b"
+  `f'{a:\N{EM DASH}>{b}}'` => "a b"
+  `f'{1if"{a}"else b}'`    => "b"
+  "f'''a\n\{b +\n c}'''"   => "b c"
+}
+
+test "quotes, backslashes and comments in braces are read as Python 3.12 does" {
+  expect names_shown(`f"{a["b\"}"] + f"c{d}"}e"`) == "a d"
+  expect names_shown("f'''\{a  # b's }\n + c}'''") == "a c"
+}
+
+test "no nesting is too deep" {
+  expect names_shown("f'\{{"(".repeat(50_000)}a{")".repeat(50_000)}}b\{c}'") == "a c"
+}
+
+test "damage to an f-string never ends the search, or hides the names before it" (
+  damage: List<u8>,
+) {
+  var literal = `f'{a}`
+  for number in damage {
+    literal.push_char(pick("\{\{}}()[]'\"\\:!#fN1 \n\0€", number))
+  }
+
+  expect Tokenizer.names_in(["{literal}'"])[0].first() == "a"
 }
