@@ -349,3 +349,32 @@ test "a file is still searched if Python would refuse or warn of its f-string" {
   source = "x = go(f'{each(`{}`, `{a b}`, `{a!}`, `{a +}`, `{a²}`, `\d{a}`, `{1 is 1}`)}')"
   expect report_on([source, source], 5).starts_with("Family 1: 2 copies of 6 tokens\n")
 }
+
+test "files whose names differ in a control character or a backslash are told apart" {
+  for name in ["a\x01", "a\x1b", `a\x01`, "café"] {
+    Fs.write_file("src/{name}.py", "x = go(1, 2)\n")
+  }
+
+  expect run("--min-tokens 5 src") == 0 and Log.lines.is_empty()
+  expect Stdout.out == """
+    Family 1: 4 copies of 8 tokens
+      #1  a\\x01.py:1-1
+      #2  a\\x1b.py:1-1
+      #3  a\\\\x01.py:1-1
+      #4  café.py:1-1
+
+      Nothing varies.
+
+    1 family of copies in 4 files.
+
+    """
+}
+
+test "so are files whose names aren't UTF-8" {
+  for letter in [u8(0xe9), 0xe8] {
+    Fs.write_file(system.decode_file_name(concat(["src/caf", [letter], ".py"])), "x = go(1, 2)\n")
+  }
+
+  expect run("--min-tokens 5 src") == 0
+  expect Stdout.out.contains("  #1  caf\\xe8.py:1-1\n  #2  caf\\xe9.py:1-1\n")
+}
