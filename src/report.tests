@@ -1,3 +1,5 @@
+import codec
+import system
 import ./helpers { Part, Samples, f_string_of, names_of, source_of }
 import ./plain { Program, is_word }
 import ./selection
@@ -42,6 +44,54 @@ test "exact copies have no table, and a file's name can't break the layout" {
     1 family of copies in 1 file.
 
     """
+}
+
+// What a file's name may be made of: text that's printed as it is, text that looks like an escape,
+// each kind of character that isn't safe to print, and bytes that aren't UTF-8.
+table NamePiece   | hex: Str   | printed: Str {
+  letter          | "c3a9"     | "é"
+  space           | "20"       | " "
+  slash           | "2f"       | "/"
+  replacement     | "efbfbd"   | "\u{fffd}"
+  backslash       | "5c"       | `\\`
+  rest_of_escape  | "786539"   | "xe9"
+  line_end        | "0a"       | `\x0a`
+  delete          | "7f"       | `\x7f`
+  wide_control    | "c285"     | `\xc2\x85`
+  direction_mark  | "e2808e"   | `\xe2\x80\x8e`
+  line_separator  | "e280a8"   | `\xe2\x80\xa8`
+  latin1          | "e9"       | `\xe9`
+  cut_short       | "e282"     | `\xe2\x82`
+  surrogate       | "eda080"   | `\xed\xa0\x80`
+  stand_in_for_e9 | "f48fbba9" | `\xf4\x8f\xbb\xa9`
+}
+
+fn printed_name(name: [u8]) -> Text {
+  report = report_on([(system.decode_file_name(name)[..], "f(1)\nf(1)")], 4)
+  report.lines()[1].trim_prefix("  #1  ").trim_suffix(":1-1")
+}
+
+// Undoes the escapes, as a reader would. Two names that both read back can't be printed alike.
+fn read_back(printed: [u8]) -> List<u8> {
+  match printed {
+    [] => []
+    ['\\', '\\', ..] => concat([`\`, read_back(printed[2..])])
+    ['\\', 'x', ..] => concat([
+      codec.from_hex(printed[2..4]) else panic("two digits follow"),
+      read_back(printed[4..]),
+    ])
+    else => concat([printed[..1], read_back(printed[1..])])
+  }
+}
+
+test "a location spells out just the parts of a name that it has to" (pieces: List<NamePiece>) {
+  name = codec.from_hex(pieces.map(piece => piece.hex).join("")) else panic("the table has hex")
+  expect printed_name(name) == pieces.map(piece => piece.printed).join("")
+  expect read_back(printed_name(name)) == name
+}
+
+test "any file's name can be read back from its location" (name: List<u8>) {
+  expect read_back(printed_name(name)) == name
 }
 
 test "a large family's table comes in parts" {
