@@ -36,6 +36,7 @@
 6. A file that couldn't be searched is never passed over in silence.
 7. If a family renames a name, no well-formed f-string that uses that name goes without a sign in
    the table.
+8. Two different files never have the same name in the report.
 
 ## Other rules
 - A passage's size counts its names, literals, keywords and operators.

@@ -31,6 +31,10 @@ It searches the `.py` files in the folder and below it, apart from symbolic link
 names start with a dot. Copies are whole logical lines, of at least 50 tokens unless you pass
 `--min-tokens N`. The longest come first. NOTES.md has the finer rules.
 
+In a location, each byte of a path that isn't UTF-8, or that's part of a control character, a line
+or paragraph separator or a direction mark, is printed as in `caf\xe9.py`. A path's own backslash is
+printed as `\\`.
+
 It exits with 0 after a full search, whether or not it found copies. If a file or a folder can't be
 read, or a file can't be tokenized, it says so on standard error, reports on the rest and exits with
 1. It exits with 2 for a wrong command line, or if it can't read FOLDER or write the report.

@@ -1,5 +1,5 @@
 // Lays out the families for a person to read.
-import printf
+import system
 import unicode
 import ./cells
 import ./corpus { Corpus }
@@ -29,7 +29,7 @@ pub fn describe(corpus: Corpus, families: [Family]) -> Text {
 fn locations(corpus: Corpus, found: Family) -> Text {
   var rows = List<List<Text>>()
   for member, start in found.starts {
-    file = printf.replace_control_chars(corpus.file_of(start))
+    file = escaped_path(corpus.file_of(start))
     rows.push([
       label(member),
       "{file}:{corpus.row_of(start)}-{corpus.row_of(start + found.size - 1)}",
@@ -37,6 +37,22 @@ fn locations(corpus: Corpus, found: Family) -> Text {
   }
 
   indented_table(rows)
+}
+
+// Makes a path safe to print. Its own backslashes are doubled, so no two paths come out the same.
+fn escaped_path(path: Str) -> Text {
+  var text = ""
+  for char in path.chars {
+    if char == '\\' {
+      text.add(`\\`)
+    } else if char.is_unsafe_to_print() {
+      for byte in system.raw_name_bytes("{char}") { text.add("\\x{byte.hex(2)}") }
+    } else {
+      text.push_char(char)
+    }
+  }
+
+  text
 }
 
 fn variations(corpus: Corpus, found: Family) -> Text {

@@ -36,8 +36,8 @@ test "a family is printed with its locations and what varies" {
 test "exact copies have no table, and a file's name can't break the layout" {
   expect report_on([("a\n.py", "f(1)\nf(1)")], 4) == """
     Family 1: 2 copies of 4 tokens
-      #1  a\u{fffd}.py:1-1
-      #2  a\u{fffd}.py:2-2
+      #1  a\\x0a.py:1-1
+      #2  a\\x0a.py:2-2
 
       Nothing varies.
 
