@@ -74,7 +74,9 @@ The proofs start from the tokens that Python hands over, and stop before the rep
 - Comments and blank lines don't change the copies.
 - Tokenizing, which Python does in a sandbox, and which words are names, keywords or literals. That
   includes encodings, names in other scripts, and that damaged code is read to its end or refused.
-  The tests use the Python that builds the program, so set `PYTHON` to try another version.
+  The tests use the Python that builds the program, which `PYTHON` chooses. Some of the code only
+  runs from 3.12 on, so after changing src/tokenizer.py, run `slow/newer_pythons.py` too. It runs the
+  tests with each such Python on the PATH or in pyenv, and fails if there's none.
 - Runs of repeats, long lines and long names take about as long as other code of their size.
 - Reading the command line, choosing the files, reporting a folder that can't be read, and naming
   what's skipped.

@@ -378,3 +378,21 @@ test "so are files whose names aren't UTF-8" {
   expect run("--min-tokens 5 src") == 0
   expect Stdout.out.contains("  #1  caf\\xe8.py:1-1\n  #2  caf\\xe9.py:1-1\n")
 }
+
+// Python 3.11 refuses this file by itself. slow/newer_pythons.py tries the versions that don't.
+test "a file that ends inside an f-string is named, and the rest are searched" {
+  for name in ["a", "b"] { Fs.write_file("src/{name}.py", "x = go(1, 2)\n") }
+  Fs.write_file("src/bad.py", "if a:\n  f'''\{)\nx = go(1, 2)\n")
+  expect run("--min-tokens 5 src") == 1
+  expect Log.lines.size == 1 and Log.lines[0].contains("bad.py")
+  expect Stdout.out == """
+    Family 1: 2 copies of 8 tokens
+      #1  a.py:1-1
+      #2  b.py:1-1
+
+      Nothing varies.
+
+    1 family of copies in 2 files.
+
+    """
+}
