@@ -63,3 +63,10 @@ check("a run of functions", [functions], 0, "1 family of copies in 1 file.\n")
 
 links = "".join(f"C = '{n % 2}.example.org/the/same/long/path/{n:05}'\n" for n in range(LINE_COUNT))
 check("values that look alike once they're cut", [links], 0, "1 family of copies in 1 file.\n", ["-m", "3"])
+
+messages = [f'{name} = f"{"{b:{c}} " * LINE_COUNT}{{a}}"\n' for name in "ax"]
+check("one f-string", messages, 0, "unrenamed  a   a\n\n1 family of copies in 2 files.\n", ["-m", "3"])
+
+count = LINE_COUNT // 4
+renames = ["".join(f"{name}{n}, f'{{v{n}}}', " for n in range(count)) for name in "vw"]
+check("many unrenamed names", renames, 0, f"v{count - 1}  v{count - 1}\n\n1 family of copies in 2 files.\n")
