@@ -58,6 +58,10 @@ The proofs start from the tokens that Python hands over, and stop before the rep
 - **The differences** worked out for a family include every token that varies between its members,
   with each member's own spelling, and none that doesn't vary. Each way of varying is listed once,
   at its first use, and in the order of those uses.
+- **The unrenamed names** worked out for a family are just those that some member has where the
+  members' names differ, and that were found inside a literal which is the same in every member.
+  Each is listed once, at the first such literal, and in the order of those literals. Finding the
+  names inside an f-string, and their order within one string, are only tested.
 - **The numbers stand for the text.** The checks and the differences compare numbered tokens. Each
   token keeps the kind and the text that it was added with, and two have the same number exactly
   when they have the same text.
@@ -77,8 +81,11 @@ The proofs start from the tokens that Python hands over, and stop before the rep
   The tests use the Python that builds the program, which `PYTHON` chooses. Some of the code only
   runs from 3.12 on, so after changing src/tokenizer.py, run `slow/newer_pythons.py` too. It runs the
   tests with each such Python on the PATH or in pyenv, and fails if there's none.
-- Runs of repeats, long lines and long names take about as long as other code of their size.
+- Which names are inside an f-string, and that they're kept with the right text. On random f-strings,
+  the `unrenamed` rows have to name just what Python's own parser finds.
+- Runs of repeats, and long lines, names and f-strings, take about as long as other code of their
+  size.
 - Reading the command line, choosing the files, reporting a folder that can't be read, and naming
   what's skipped.
 - Printing the locations and tables. On small programs, each line of the report is compared with the
-  files' own tokens.
+  files' own tokens. A file's name has to read back from its location, so no two are printed alike.

@@ -6,7 +6,7 @@ import ./family { Family }
 // the first place in a passage where they're used.
 pub data Difference { offset: Size, spellings: List<Size> }
 
-spec fn varies_at(tokens: [Token], family: Family, offset: Int) -> Bool {
+pub spec fn varies_at(tokens: [Token], family: Family, offset: Int) -> Bool {
   any start in family.starts {
     tokens[start + offset].spelling != tokens[family.starts[0] + offset].spelling
   }
