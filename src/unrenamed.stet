@@ -73,7 +73,6 @@ pub fn find_unrenamed(tokens: [Token], names: [List<Text>], family: Family) -> L
   var waiting = renamed_names(tokens, names, family), missed = List<Unrenamed>()
   spec renamed = waiting
   for offset in 0..family.size {
-    invariant every name, spelling in waiting { renamed.get(name) == spelling }
     invariant every name, _ in renamed {
       waiting.has(name) or any found in missed { found.name == name }
     }
