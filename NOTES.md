@@ -1,29 +1,13 @@
 # Notes
 
 ## Open questions
-- **Is a passage any run of tokens, or whole lines?** The spec doesn't say. Here it's whole logical
-  lines, since those can be moved to a helper. So a long expression that was pasted into two
-  different kinds of statement isn't found.
-- **Is an attribute the same name as a variable that's spelled like it?** Here it is, and so are
-  built-ins, keyword arguments, and the `match` and `case` of a match statement. So if a copy turns
-  `self.name = name` into `self.name = title`, `name` has two partners, and that copy isn't found.
-- **Should tables of constants be left out?** By the spec's rules they're copies of each other, so
-  they're reported, and can swamp the rest: 120 tables of different lengths (86 KB) can print 10 MB.
-- **What about links?** A symbolic link is passed over with no message, even if it leads to code
-  outside the folder. Two hard links to one file are two files, and so are copies of each other.
-- **How short can a copy be?** The spec gives no size. It's 50 tokens, unless `--min-tokens` says
-  otherwise.
-- **Is a docstring a comment?** Here it's a literal, as it is to tokenize. Rewording one changes no
-  match, but adding one to a single copy splits the match there.
-- **Is a blank line after a backslash just a blank line?** Only between statements. Partway through
-  one it ends the statement, as a comment does, so adding one there is a change to the code.
-- **Is a `# coding:` line a comment?** It's ignored if the code can be read as UTF-8. Otherwise it
-  says how to read the file, so changing it there can change the result. The price is that code in
-  another encoding which passes for UTF-8 is shown wrongly, as GBK's `'谢谢'` is shown as `'лл'`.
-  Always obeying the line would mend that, and would let a comment change the copies in any file.
-- **May repeats be reported twice, so that no copy is missed?** Here they may. They're reported again
-  shifted if that's what leads to a copy beyond their run, or if a run that stops partway through a
-  repeat has room for one more copy of a shorter passage.
+- **Which Python says whether an f-string is well-formed?** Here it's the one that built the program.
+  3.11 cuts `f"{row["id"]} {total}"`, which reuses its own quotes as only 3.12 and later allow, into
+  two strings and a name, so its `total` gets no `unrenamed` row. Joining them would change the
+  families. A build with a newer Python gives the row.
+- **Should file names that only look alike be escaped too?** Here they aren't. An `é` that's one
+  character and an `e` with a combining accent are printed as different bytes, but a terminal may
+  draw them alike. A `�` that's really in a name is also printed as it is.
 
 ## Rules that must always hold
 1. Within a match, each name corresponds to exactly one name in the other copy, and only names and
@@ -39,11 +23,23 @@
 8. Two different files never have the same name in the report.
 
 ## Other rules
+- A passage is whole logical lines, so a long expression that was pasted into two different kinds of
+  statement isn't found.
 - A passage's size counts its names, literals, keywords and operators.
 - Spellings that Python takes for one name, such as `ﬁle` and `file`, are one name. It's shown as
   its file first spells it.
+- Attributes, built-ins, keyword arguments, and the `match` and `case` of a match statement are names
+  like any other.
 - Numbers, strings, `True`, `False` and `None` are literals, and any literal matches any other. The
   minus of `-1` is an operator, so `-1` doesn't match `1`.
+- A docstring is a literal and not a comment. Rewording one changes no match, but adding one to a
+  single copy splits the match there.
+- Tables of constants are copies of each other, and are reported, even if they swamp the rest.
+- A symbolic link is passed over with no message, even if it leads to code outside the folder.
+- A blank line after a backslash is just a blank line between statements. Partway through one it ends
+  the statement, as a comment does, so adding one there is a change to the code.
+- A `# coding:` line is ignored if the code can be read as UTF-8. Otherwise it says how to read the
+  file, so changing it there can change the result.
 - A file with a bracket that closes nothing, or with a name that Python doesn't allow, is skipped as
   one that can't be tokenized.
 - The blocks within two copies have to agree, but the copies may be indented differently.
@@ -53,17 +49,19 @@
   one. So a part that has a further copy is reported too, with all of its copies.
 - Code that repeats back to back is reported as single repeats, or as several at a time if one is
   under the minimum. The same repeats aren't reported again shifted, or in bigger bundles, unless a
-  bundle's copies don't overlap anywhere, or as the last open question says. The lines left over at
-  the end of a run aren't listed if they're under the minimum.
+  bundle's copies don't overlap anywhere, or that's what leads to a copy beyond their run, or a run
+  that stops partway through a repeat has room for one more copy of a shorter passage. The lines
+  left over at the end of a run aren't listed if they're under the minimum.
 - Of two copies that overlap, a family lists only the earlier. But any two copies that don't overlap
   each other are connected: some family has one member that shares lines with the first, and another
   that shares lines with the second.
 - The table has one row for each distinct way of varying, at its first use. Local variables are
   listed too, and literals are compared as they're spelled, so `'a'` differs from `"a"`.
-- An f-string is one literal. A name gets an `unrenamed` row if it's inside an f-string that's spelled
-  the same in every member, and is also any member's value in a `name` row. It gets one in a family,
-  at the line where the first such string starts. Rows are in the order of the code, even within one
-  string. An f-string that varies has only its `literal` row.
+- An f-string is one literal, so the names inside it play no part in matching.
+- A name gets an `unrenamed` row if it's inside an f-string that's spelled the same in every member,
+  and is also any member's value in a `name` row. It gets one in a family, at the line where the
+  first such string starts. Rows are in the order of the code, even within one string. An f-string
+  that varies has only its `literal` row.
 - An `unrenamed` row spells its name as the first `name` row with that name does, in every cell, even
   if the string has another spelling of it.
 - The names inside an f-string are those of the code in its braces, including attributes, keyword

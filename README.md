@@ -44,6 +44,15 @@ and 220 MB. Two odd shapes take time by the square of their length: a run of sta
 each just a literal (20 seconds for 50,000), and with Python 3.11, a string of many megabytes and
 many lines.
 
+## Limits
+- An attribute and a variable that are spelled alike are one name. So a copy that turns
+  `self.name = name` into `self.name = title` isn't found.
+- Hard links are separate files, so two links to one file are reported as copies of each other.
+- Text in another encoding that passes for UTF-8 is shown as UTF-8, as GBK's `'谢谢'` is shown as
+  `'лл'`.
+- An f-string that reuses its own quotes within its braces is only read as one string if the program
+  was built with Python 3.12 or later. With 3.11, it may miss its `unrenamed` rows.
+
 ## What's proved
 The proofs start from the tokens that Python hands over, and stop before the report is laid out.
 
