@@ -1,13 +1,11 @@
 # Notes
 
 ## Open questions
-- **Which Python says whether an f-string is well-formed?** Here it's the one that built the program.
-  3.11 cuts `f"{row["id"]} {total}"`, which reuses its own quotes as only 3.12 and later allow, into
-  two strings and a name, so its `total` gets no `unrenamed` row. Joining them would change the
-  families. A build with a newer Python gives the row.
-- **Should file names that only look alike be escaped too?** Here they aren't. An `é` that's one
-  character and an `e` with a combining accent are printed as different bytes, but a terminal may
-  draw them alike. A `�` that's really in a name is also printed as it is.
+- **Should `--at` follow a fix that wraps old lines in a new `if` or `try`?** Here a line that's
+  compared keeps its depth, even if the line that opens its block is left out. So the blocks don't
+  agree across the gap, and the unfixed copy isn't listed as `missing`.
+- **Does a comment or a blank line inside a statement's brackets hold code, for `--at`?** Here it
+  asks for that statement, since the logical line lies partly in the range.
 
 ## Rules that must always hold
 1. Within a match, each name corresponds to exactly one name in the other copy, and only names and
@@ -21,6 +19,11 @@
 7. If a family renames a name, no well-formed f-string that uses that name goes without a sign in
    the table.
 8. Two different files never have the same name in the report.
+9. With `--at`, every line that faces the first asked line, in a copy of any passage that holds the
+   asked lines and has the minimum size, is listed exactly once, as `same`.
+10. In every entry of `--at`, the two passages don't overlap, and each name in the compared lines
+    corresponds to exactly one name in the other copy. Rules 1, 5 and 7 are about those lines only.
+11. Changing comments or blank lines never changes which places are listed for the same asked lines.
 
 ## Other rules
 - A passage is whole logical lines, so a long expression that was pasted into two different kinds of
@@ -68,5 +71,18 @@
   arguments, nested f-strings and the `width` of `{x:{width}}`. Its plain text, `{{x}}`, `\N{DASH}`,
   a plain string or a comment in the braces, `!r` and `:d` hold none. A malformed f-string may give
   rows or not, and its file is searched so long as it can be tokenized.
+- The Python that built the program says whether an f-string is well-formed. 3.11 cuts
+  `f"{row["id"]} {total}"`, which reuses its own quotes, into two strings and a name, so its `total`
+  gets no `unrenamed` row. A build with 3.12 or later gives the row.
+- File names that only look alike aren't escaped, such as an `é` that's one character and an `e` with
+  a combining accent. A `�` that's really in a name is also printed as it is.
 - A table has at most four copies, and a larger family's goes on below. A value is cut to 32
   characters, and is marked `(variant N)` if that would make it look like a different value.
+- The lines of `--at` follow its last colon, and are plain digits, however many. `./a.py` isn't how
+  a location spells `a.py`, so it's a file that wasn't searched.
+- If `--at` names a file that wasn't searched or a range with no code, everything that was skipped
+  is still named. A malformed value is refused before anything is read.
+- The blocks of a place's two passages agree if each line is as many blocks deeper or shallower than
+  its passage's first line as the line that it faces is.
+- Lines that are left out still count for where a passage may run and end, and for whether two
+  overlap. So a `changed` passage can't end with a `def` line that faces the last asked line.
