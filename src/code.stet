@@ -16,6 +16,9 @@ pub data Line {
   limit: Size,         // the first line that a passage which starts here can't include
 }
 
+// The logical lines `from..to`.
+pub data Span { from: Size = 0, to: Size = 0 }
+
 pub type Code {
   pub readonly tokens: List<Token> = [],
   pub readonly lines: List<Line> = [],
@@ -92,6 +95,13 @@ pub fn Code.file_of(self, token: Size) -> Size {
   claim every file, start in @file_starts { (start <= token) == (file <= result) }
 
   @file_starts.partition_point(start => start <= token) - 1
+}
+
+pub fn Code.lines_of(self, file: Size) -> Span {
+  Span {
+    from: @lines.partition_point(line => @file_of(line.start) < file),
+    to: @lines.partition_point(line => @file_of(line.start) <= file),
+  }
 }
 
 // Counts the names, literals, keywords and operators in `count` lines from `first` on.

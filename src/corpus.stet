@@ -6,7 +6,7 @@ pub type Corpus {
   pub readonly code: Code = Code.new(),
   pub readonly names_in: List<List<Text>> = [],  // by spelling
   rows: List<Size> = [],                         // by token
-  names: List<Text> = [],                        // by file
+  pub readonly names: List<Text> = [],           // by file
 }
   claim @rows.size == @code.tokens.size and @names.size == @code.file_starts.size
   claim @names_in.size == @code.texts.size

@@ -1,7 +1,7 @@
 // Compares passages up to renaming, with Brenda Baker's encoding: a name is replaced by the
 // distance back to its last use in the passage, or by 0 if it has none. Two passages then have the
 // same symbols exactly when they're copies.
-import ./code { Code, Token }
+import ./code { Code, Span, Token }
 
 pub type Matcher {
   code: read Code,
@@ -17,8 +17,6 @@ pub type Matcher {
   // each repeat.
   furthest: Match = Match {},
 }
-
-data Span { from: Size = 0, to: Size = 0 }
 
 // The passage that starts at line `earlier` is a copy of the lines in `later`.
 data Match { earlier: Size = 0, later: Span = Span {} }

@@ -40,7 +40,7 @@ fn locations(corpus: Corpus, found: Family) -> Text {
 }
 
 // Makes a path safe to print. Its own backslashes are doubled, so no two paths come out the same.
-fn escaped_path(path: Str) -> Text {
+pub fn escaped_path(path: Str) -> Text {
   var text = ""
   for char in path.chars {
     if char == '\\' {

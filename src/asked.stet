@@ -1,0 +1,46 @@
+// Reads the value of --at, and finds the logical lines that it asks about.
+import ./code { Span }
+import ./corpus { Corpus }
+import ./report
+
+// The rows `from..=to` of a file, which is spelled as locations print it.
+pub data Range { file: Text, from: Int, to: Int }
+
+pub table Refusal | message: LogLine {
+  malformed       | "expected FILE:LINE or FILE:FROM-TO"
+  under_one       | "lines are numbered from 1"
+  backward        | "FROM is over TO"
+  not_searched    | "that file wasn't searched, or isn't spelled as locations print it"
+  no_code         | "that range holds no code"
+}
+
+pub fn parse(value: Str) -> Range {
+  (file, some(rows)) = value.cut_last(':') else fail Refusal.malformed
+  if file.is_empty() { fail Refusal.malformed }
+
+  (first, last) = rows.cut('-')
+  (from, to) = (parse_row(first), parse_row(last else first))
+  if from < 1 { fail Refusal.under_one }
+  if from > to { fail Refusal.backward }
+  Range { file, from, to }
+}
+
+fn parse_row(digits: Str) -> Int {
+  if digits.is_empty() or not digits.bytes.all(byte => byte.is_digit()) { fail Refusal.malformed }
+
+  // A number that's too large for an Int is just another row past the end of the file.
+  digits.to_int() else Int.max_value()
+}
+
+// The logical lines that lie wholly or partly in the range.
+pub fn Range.lines_in(self, corpus: Corpus) -> Span {
+  file = corpus.names.find_where(name => report.escaped_path(name) == @file)
+    else fail Refusal.not_searched
+
+  whole = corpus.code.lines_of(file)
+  lines = corpus.code.lines[whole.from..whole.to]
+  from = lines.partition_point(line => corpus.row_of(line.end - 1) < @from)
+  to = lines.partition_point(line => corpus.row_of(line.start) <= @to)
+  if from >= to { fail Refusal.no_code }
+  Span { from: whole.from + from, to: whole.from + to }
+}
