@@ -12,6 +12,7 @@ pub data Line {
   end: Size,           // just past its newline
   words_before: Size,  // how many words the lines before it have
   words: Size,         // how many tokens it has, apart from its newline
+  depth: Int,          // how many blocks it's in
   can_end: Bool,       // whether a passage may end with it
   limit: Size,         // the first line that a passage which starts here can't include
 }
@@ -82,6 +83,7 @@ pub fn Code.add_file(edit self, lexemes: [Lexeme]) {
       end: offset + statement.start + statement.words.size + 1,
       words_before,
       words: statement.words.size,
+      depth: statement.depth,
       can_end: not statement.is_introduction(),
       limit: first_line + limits[at],
     })
