@@ -20,6 +20,8 @@ pub data Line {
 // The logical lines `from..to`.
 pub data Span { from: Size = 0, to: Size = 0 }
 
+pub fn Span.size(self) -> Size { @to - @from }
+
 pub type Code {
   pub readonly tokens: List<Token> = [],
   pub readonly lines: List<Line> = [],
