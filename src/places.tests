@@ -1,4 +1,6 @@
-import ./helpers { code_of }
+import random
+import ./helpers { Sample, code_of, source_of }
+import ./plain { Program }
 
 // A place, with its passages in logical lines.
 data Entry { kind: Kind, line: Size, words: Int, ours: Span, theirs: Span }
@@ -69,4 +71,138 @@ test "blocks have to agree across a gap" {
 test "the two sides of a gap aren't listed again as changed places" {
   expect shown(["f(a)\npass\ndel a, c", "raise\ng(b)\ndel b, d"], 1, 2, 4)
     == ["missing at 5: 0..3 4..6"]
+}
+
+// The rest of this file compares the places with a search that tries every two passages.
+
+// An entry, with each line of #1 that it compares and the line of #2 that it's compared with.
+data Candidate { entry: Entry, compared: List<(Size, Size)> }
+
+fn numbers_in(span: Span, left_out: Span = Span {}) -> List<Size> {
+  List
+    .filled_by(span.size(), at => Size(span.from + at))
+    .filter(number => not (left_out.from <= number < left_out.to))
+}
+
+// What two passages show, if it's a place of this kind.
+fn candidate(program: Program, asked: Span, kind: Kind, ours: Span, theirs: Span) -> Candidate? {
+  if ours.size() - theirs.size() != (if kind == :missing { asked.size() } else { 0 }) {
+    return none
+  }
+
+  if kind == :missing and (ours.from == asked.from or ours.to == asked.to) { return none }
+  if kind == :changed
+      and program.blocks_of(numbers_in(ours)) != program.blocks_of(numbers_in(theirs)) {
+    return none
+  }
+
+  line = theirs.from + asked.from - ours.from
+  facing = Span { from: line, to: line + asked.size() }
+  (left, right) = match kind {
+    :same => (numbers_in(ours), numbers_in(theirs))
+    :changed => (numbers_in(ours, asked), numbers_in(theirs, facing))
+    :missing => (numbers_in(ours, asked), numbers_in(theirs))
+  }
+
+  if program.shape_of(left) != program.shape_of(right) { return none }
+  Candidate {
+    entry: Entry { kind, line, words: program.words_in(left), ours, theirs },
+    compared: List.filled_by(left.size, at => (left[at], right[at])),
+  }
+}
+
+fn candidates(program: Program, asked: Span) -> List<Candidate> {
+  passages = program.passages()
+  var found = List<Candidate>()
+  for ours in passages.filter(span => span.from <= asked.from and asked.to <= span.to) {
+    for theirs in passages.filter(span => span.to <= ours.from or ours.to <= span.from) {
+      found.append(Kind.all.filter_map(kind => candidate(program, asked, kind, ours, theirs)))
+    }
+  }
+
+  found
+}
+
+// The entries that the rules ask for, in order.
+fn expected_entries(found: [Candidate]) -> List<Entry> {
+  var largest = Map<(Size, Kind), Candidate>()
+  for next in found.sorted_by(next => (-next.entry.words, next.entry.ours.from)) {
+    key = (next.entry.line, next.entry.kind)
+    if not largest.has(key) { largest[key] = next }
+  }
+
+  in_order = largest.values().sorted_by(next => {
+    Entry { kind, words, line, .. } = next.entry
+    (kind != :same, -words, line, kind == :missing)
+  })
+
+  var listed = List<Candidate>()
+  for next in in_order {
+    if listed.any(earlier => earlier.entry.line == next.entry.line) { continue }
+    if listed.any(earlier => earlier.compared.any(lines => next.compared.has(lines))) { continue }
+    listed.push(next)
+  }
+
+  listed.map(next => next.entry)
+}
+
+// Asks about each run of up to three lines.
+fn expect_complete(files: [Text]) {
+  program = Program.new(files)
+  code = code_of(files.map(source => source[..]))
+  classes = program.classes(1)
+  for from in 0..code.lines.size {
+    for to in from + 1..=min(from + 3, code.lines.size) {
+      if code.file_of(code.lines[from].start) != code.file_of(code.lines[to - 1].start) { break }
+      asked = Span { from, to }
+      found = candidates(program, asked)
+      for min_words in [1, 4, 9] {
+        listed = entries(code, asked, min_words)
+        expect listed == expected_entries(found.filter(next => next.entry.words >= min_words))
+
+        // However the finer rules are drawn, whoever mends a bug is led to each copy of it, once.
+        for class in classes.filter(class => class.words >= min_words) {
+          (firsts, count) = (class.all.firsts[..], class.all.count)
+          for ours in firsts.filter(first => first <= from and to <= first + count) {
+            for theirs in firsts.filter(first => (first - ours).abs() >= count) {
+              at_copy = listed.filter(entry => entry.line == theirs + from - ours)
+              expect at_copy.map(entry => entry.kind) == [:same]
+            }
+          }
+        }
+      }
+    }
+  }
+}
+
+type Few = List<Sample> where it.size <= 3
+
+test "no place is missed, made up or repeated" (
+  before: Few,
+  fix: Sample,
+  bug: Sample?,
+  after: Few,
+  is_one_file: Bool,
+) {
+  fixed = source_of(before) + fix.source + source_of(after)
+  unfixed = source_of(before) + (bug?.source else "") + source_of(after)
+  files: List<Text> = if is_one_file { [fixed + unfixed] } else { [fixed, unfixed] }
+  expect_complete(files)
+}
+
+test "nor is one in any short program of three kinds of line, which is full of repeats" {
+  set_time_limit(120s)
+  lines = ["a = a\n", "a = b\n", "pass\n"]
+  for number in 0..3.pow(6) {
+    expect_complete([List.filled_by(7, at => lines[number / 3.pow(at) % 3]).join("")])
+  }
+}
+
+test "nor where most lines look alike, and it's the names that clash" {
+  set_time_limit(120s)
+  lines = ["a\n", "b\n", "c\n", "a\n", "b\n", "a = b\n", "c = a\n", "1\n", "if a:\n  b\n"]
+  var rng = random.new(1)
+  for _ in 0..100 {
+    expect_complete([List.filled_by(12, _ => lines[rng.below(9)]).join("")])
+  }
 }

@@ -1,6 +1,7 @@
 // A search that tries every passage, written from NOTES.md. It shares only the tokenizer with the
 // real one, and reads the rules about definitions from the source text. So each logical line of its
 // input has to be one line of the file, with no comments.
+import ./code { Span }
 import ./family { Family }
 import ./search { Group }
 import ./tokenizer { Lexeme, Tokenizer }
@@ -8,7 +9,7 @@ import ./tokenizer { Lexeme, Tokenizer }
 // The lexemes and lines of every file, end to end.
 pub type Program { pub readonly lexemes: List<Lexeme> = [], lines: List<SourceLine> = [] }
 
-data SourceLine { file: Size, indent: Size, text: Text, start: Size, end: Size }
+data SourceLine { file: Size, indent: Size, depth: Int, text: Text, start: Size, end: Size }
 
 // All the passages that are copies of each other, even if they overlap.
 pub data Class { all: Group, words: Int }
@@ -30,6 +31,8 @@ pub fn Program.new(files: [Text]) -> Program {
       program.lines.push(SourceLine {
         file,
         indent,
+        depth: lexemes[..start].count(lexeme => lexeme.kind == :indent)
+          - lexemes[..start].count(lexeme => lexeme.kind == :dedent),
         text,
         start: offset + start,
         end: offset + last + 1,
@@ -52,11 +55,7 @@ pub fn Program.classes(self, min_words: Int) -> List<Class> {
       for lexeme in @lexemes[done..line.end] {
         if is_word(lexeme) { words += 1 }
         if lexeme.kind == :name { names.push_unique(lexeme.text) }
-        shape.add(match lexeme.kind {
-          :name => "name{names.find(lexeme.text) else -1} "
-          :syntax => "{lexeme.text} "
-          else => "{lexeme.kind.name} "
-        })
+        shape.add(shape_of_one(lexeme, names))
       }
 
       done = line.end
@@ -83,6 +82,49 @@ pub fn Program.lines_of(self, found: Family) -> Group {
 pub fn Program.file_at(self, start: Size) -> Size {
   line = @lines.first_where(line => line.start == start) else panic("a line starts there")
   line.file
+}
+
+// Every run of lines that keeps the rules on where a passage may run and end, earliest first.
+pub fn Program.passages(self) -> List<Span> {
+  var passages = List<Span>()
+  for from, head in @lines {
+    for at, line in @lines[from..] {
+      if line.file != head.file or (line.is_definition() and line.indent < head.indent) { break }
+      if @can_end(line) { passages.push(Span { from, to: from + at + 1 }) }
+    }
+  }
+
+  passages
+}
+
+// Two lists of lines are copies if they have the same shape. They may have gaps.
+pub fn Program.shape_of(self, numbers: [Size]) -> Text {
+  var names = List<Str>(), shape = "{@blocks_of(numbers)}"
+  for number in numbers {
+    for lexeme in @lexemes[@lines[number].start..@lines[number].end] {
+      if lexeme.kind == :name { names.push_unique(lexeme.text) }
+      shape.add(shape_of_one(lexeme, names))
+    }
+  }
+
+  shape
+}
+
+fn shape_of_one(lexeme: Lexeme, names: [Str]) -> Text {
+  match lexeme.kind {
+    :name => "name{names.find(lexeme.text) else -1} "
+    :syntax => "{lexeme.text} "
+    else => "{lexeme.kind.name} "
+  }
+}
+
+// How many blocks deeper each of these lines is than the first.
+pub fn Program.blocks_of(self, numbers: [Size]) -> List<Int> {
+  numbers.map(number => @lines[number].depth - @lines[numbers[0]].depth)
+}
+
+pub fn Program.words_in(self, numbers: [Size]) -> Int {
+  numbers.sum(number => @lexemes[@lines[number].start..@lines[number].end].count(is_word))
 }
 
 pub fn is_word(lexeme: Lexeme) -> Bool { lexeme.kind is :name | :literal | :syntax }
