@@ -52,3 +52,9 @@ pub fn Place.passes_check(self, tokens: [Token], min_words: Int) -> Bool {
 pub fn Passage.compared(self, tokens: [Token]) -> List<Token> {
   tokens[@start..@gap_start] + tokens[@gap_end..@end]
 }
+
+// Where in the code the token at `offset` of those that are compared is.
+pub fn Passage.position_of(self, offset: Size) -> Size {
+  position = @start + offset
+  if position < @gap_start { position } else { position + @gap_end - @gap_start }
+}

@@ -1,14 +1,19 @@
-// Lays out the families for a person to read.
+// Lays out the families, or the places, for a person to read.
 import system
 import unicode
 import ./cells
+import ./code { Token }
 import ./corpus { Corpus }
 import ./differences
 import ./family { Family }
+import ./place { Place }
 import ./unrenamed
 
 // A larger family's table is printed in parts, one below the other.
 const copies_per_table = 4
+
+// Any further places get only their headings.
+const places_in_full = 10
 
 pub fn describe(corpus: Corpus, families: [Family]) -> Text {
   var text = ""
@@ -19,24 +24,47 @@ pub fn describe(corpus: Corpus, families: [Family]) -> Text {
     text.add(
       "Family {at + 1}: {found.starts.size} copies of {words.with_noun("token", "tokens")}\n"
     )
-    text.add("{locations(corpus, found)}\n{variations(corpus, found)}")
+    text.add(locations(corpus, found.starts.map(start => (start, Size(start + found.size)))))
+    text.add(variations(corpus, corpus.code.tokens, found, token => corpus.row_of(token)))
   }
 
   count = families.size.with_noun("family", "families")
   text + "{count} of copies in {corpus.file_count().with_noun("file", "files")}.\n"
 }
 
-fn locations(corpus: Corpus, found: Family) -> Text {
-  var rows = List<List<Text>>()
-  for member, start in found.starts {
-    file = escaped_path(corpus.file_of(start))
-    rows.push([
-      label(member),
-      "{file}:{corpus.row_of(start)}-{corpus.row_of(start + found.size - 1)}",
-    ])
+pub fn describe_places(corpus: Corpus, places: [Place]) -> Text {
+  var text = ""
+  for at, found in places {
+    start = corpus.code.lines[found.line].start
+    location = "{escaped_path(corpus.file_of(start))}:{corpus.row_of(start)}"
+    size = found.words.with_noun("token", "tokens")
+    text.add("Place {at + 1}: {location}, {found.kind.name}, {size}\n")
+    if at < places_in_full { text.add(comparison(corpus, found)) }
   }
 
-  indented_table(rows)
+  if places.size > places_in_full { text.add("\n") }
+  count = places.size.with_noun("place", "places")
+  text + "{count} in {corpus.file_count().with_noun("file", "files")}.\n"
+}
+
+// What's compared of a place's two passages is laid end to end, where it makes a family of two.
+fn comparison(corpus: Corpus, found: Place) -> Text {
+  Place { ours, theirs, .. } = found
+  tokens = ours.compared(corpus.code.tokens) + theirs.compared(corpus.code.tokens)
+  both = Family { starts: [0, tokens.size / 2], size: tokens.size / 2 }
+  locations(corpus, [(ours.start, ours.end), (theirs.start, theirs.end)])
+    + variations(corpus, tokens, both, offset => corpus.row_of(ours.position_of(offset)))
+}
+
+// Each passage is given by its first token, and the one just past its end.
+fn locations(corpus: Corpus, passages: [(Size, Size)]) -> Text {
+  var rows = List<List<Text>>()
+  for member, (start, end) in passages {
+    file = escaped_path(corpus.file_of(start))
+    rows.push([label(member), "{file}:{corpus.row_of(start)}-{corpus.row_of(end - 1)}"])
+  }
+
+  indented_table(rows) + "\n"
 }
 
 // Makes a path safe to print. Its own backslashes are doubled, so no two paths come out the same.
@@ -55,8 +83,12 @@ pub fn escaped_path(path: Str) -> Text {
   text
 }
 
-fn variations(corpus: Corpus, found: Family) -> Text {
-  findings = findings_in(corpus, found)
+// The family's members are in `tokens`. `row_of` is only asked about the first member of each
+// table.
+fn variations(corpus: Corpus, tokens: [Token], found: Family, row_of: fn(Size) -> Size) -> Text {
+  proved require every token in tokens { token.spelling < corpus.names_in.size }
+
+  findings = findings_in(corpus, tokens, found)
   if findings.is_empty() { return "  Nothing varies.\n\n" }
 
   var text = ""
@@ -66,7 +98,7 @@ fn variations(corpus: Corpus, found: Family) -> Text {
     for member in from..to { rows[0].push(label(member)) }
     for finding in findings {
       token = found.starts[from] + finding.offset
-      var row: List<Text> = ["{corpus.row_of(token)}", finding.kind]
+      var row: List<Text> = ["{row_of(token)}", finding.kind]
       row.extend(finding.values[from..to])
       rows.push(row)
     }
@@ -80,8 +112,9 @@ fn variations(corpus: Corpus, found: Family) -> Text {
 // One row of a family's table, with a value for each member.
 data Finding { offset: Size, kind: Text, values: List<Text> }
 
-fn findings_in(corpus: Corpus, found: Family) -> List<Finding> {
-  tokens = corpus.code.tokens
+fn findings_in(corpus: Corpus, tokens: [Token], found: Family) -> List<Finding> {
+  proved require every token in tokens { token.spelling < corpus.names_in.size }
+
   var findings = differences.find_differences(tokens, found).map(difference => Finding {
     offset: difference.offset,
     kind: tokens[found.starts[0] + difference.offset].kind.name,

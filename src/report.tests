@@ -1,6 +1,8 @@
 import codec
 import system
+import ./code { Span }
 import ./helpers { Part, Samples, f_string_of, names_of, source_of }
+import ./places
 import ./plain { Program, is_word }
 import ./selection
 import ./tokenizer { Lexeme }
@@ -119,6 +121,38 @@ test "an unrenamed name is found in any spelling, and is shown as its name row s
     report_on([("a.py", source.replace("N", "x")), ("b.py", source.replace("N", outside))], 5)
   expect report.lines()[5..8].map(line => line.words().list().join(" "))
     == ["1 name x {outside}", "1 unrenamed {outside} {outside}", ""]
+}
+
+// Asks about one logical line.
+fn places_report(files: [(Str, Str)], line: Size, min_words: Int) -> Text {
+  all_files = corpus_of(files)
+  found = places.find_places(all_files.code, Span { from: line, to: line + 1 }, min_words)
+  describe_places(all_files, found)
+}
+
+test "lines that are left out give no rows, and the rows after them keep their lines" {
+  ours = "if a:\n  log(b, c,\n    f'\{a}', 1)\nshow(\n  b, f'\{c} \{b}')"
+  theirs = "if x:\n  del y, z[f'\{a}'], w[2]\nshow(y, f'\{c} \{b}')"
+  expect places_report([("a.py", ours), ("b\n.py", theirs)], 1, 9) == """
+    Place 1: b\\x0a.py:2, changed, 9 tokens
+      #1  a.py:1-5
+      #2  b\\x0a.py:1-3
+
+      line in #1  kind       #1  #2
+      1           name       a   x
+      5           name       b   y
+      5           unrenamed  b   b
+
+    1 place in 2 files.
+
+    """
+}
+
+test "ten places are shown in full, and one blank line comes before the count" {
+  (count, last) = each((10, "  Nothing varies."), (11, "Place 11: a.py:1, same, 1 token"))
+  report = places_report(List<(Str, Str)>.filled(count + 1, ("a.py", "a")), 0, 1)
+  expect report.count("  #2  ") == 10
+  expect report.ends_with("\n\n{last}\n\n{count} places in {count + 1} files.\n")
 }
 
 // The names that a test has put inside each of its f-strings.
