@@ -1,10 +1,12 @@
-// copied-blocks [--min-tokens N] FOLDER
+// copied-blocks [--min-tokens N] [--at FILE:LINE | --at FILE:FROM-TO] FOLDER
 //
 // Exits with 1 if something in the folder had to be skipped, and with 2 if there's no report.
 import cli
 import io
 import system
+import ./asked
 import ./corpus { Corpus }
+import ./places
 import ./report
 import ./selection
 import ./tokenizer { NotPython }
@@ -15,9 +17,12 @@ type MinTokens = Int where it >= 1, "has to be at least 1"
 data Options {
   folder: cli.File,
   min_tokens: MinTokens = 50,  // report only passages of at least N tokens
+  at: cli.AnyText?,  // list the places that need the same fix as this line, or as FILE:FROM-TO
 }
 
-Options is cli.Cli { folder as "FOLDER", min_tokens as "-m --min-tokens N" }
+Options is cli.Cli {
+  folder as "FOLDER", min_tokens as "-m --min-tokens N", at as "--at FILE:LINE"
+}
 
 // Adds the Python files below `folder`. Returns a line for each thing that it had to skip.
 fn read_folder(folder: Path, edit found: Corpus) -> List<LogLine> {
@@ -43,6 +48,8 @@ fn read_folder(folder: Path, edit found: Corpus) -> List<LogLine> {
 // Folders such as .git and .venv don't hold the maintainer's own code.
 fn is_hidden(path: Str) -> Bool { path.starts_with(".") or path.contains("/.") }
 
+fn refuse(refusal: asked.Refusal) -> u8 { io.report(2, "copied-blocks: --at: {refusal.message}") }
+
 fn main() -> u8 {
   // A script that sees 0 or 1 has the whole report, and one that sees 0 has it for every file.
   claim if result != 2 { io.write_stdout returned _ }
@@ -50,6 +57,7 @@ fn main() -> u8 {
   claim if result != 2 {
     after read_folder(_, _) returned _ {
       any report.describe(_, _) returned text { io.write_stdout(text.bytes) returned _ }
+        or any report.describe_places(_, _) returned text { io.write_stdout(text.bytes) returned _ }
     }
   }
 
@@ -62,19 +70,38 @@ fn main() -> u8 {
     any selection.find_families(searched, min_words) returned checked {
       families == checked[..]
         and identical(searched, reported.code)
-        and any cli.read<Options>(_) returned given { min_words == given.min_tokens }
+        and any cli.read<Options>(_) returned given {
+          min_words == given.min_tokens and given.at is none
+        }
+    }
+  }
+
+  claim before report.describe_places(reported, listed) {
+    any places.find_places(searched, _, min_words) returned checked {
+      listed == checked[..]
+        and identical(searched, reported.code)
+        and any cli.read<Options>(_) returned given {
+          min_words == given.min_tokens and given.at is not none
+        }
     }
   }
 
   options = cli.read<Options>("copied-blocks") catch e { return cli.report(e) }
+  range = options.at.map(value => asked.parse(value.text())) catch e { return refuse(e) }
   var found = Corpus.new()
   problems = read_folder(options.folder.path(), edit found) catch e {
     return io.report(2, "copied-blocks: {e}")
   }
 
-  families = selection.find_families(found.code, options.min_tokens)
   for problem in problems { Log.line("copied-blocks: skipped {problem}") }
-  io.write_stdout(report.describe(found, families)) catch e {
+  output = if range is some(rows) {
+    lines = rows.lines_in(found) catch e { return refuse(e) }
+    report.describe_places(found, places.find_places(found.code, lines, options.min_tokens))
+  } else {
+    report.describe(found, selection.find_families(found.code, options.min_tokens))
+  }
+
+  io.write_stdout(output) catch e {
     return io.report(2, "copied-blocks: the report is incomplete: {e}")
   }
 
