@@ -1,5 +1,6 @@
 import codec
 import system
+import ./asked { Range }
 import ./code { Span }
 import ./helpers { Part, Samples, f_string_of, names_of, source_of }
 import ./places
@@ -291,14 +292,39 @@ table Filler       | source: Str {
   form_feed        | "\n\x0c\n"
 }
 
-test "comments and blank lines never change the copies" (samples: Samples, fillers: List<Filler>) {
-  plain = source_of(samples + samples).replace("(", "(\n")
+fn with_fillers(plain: Str, fillers: [Filler]) -> Text {
   var commented = ""
   for at, line in ("\n" + plain).lines() {
     commented.add(line + (fillers.get(at % (fillers.size + 1)) else Filler.nothing).source)
   }
 
+  commented
+}
+
+test "comments and blank lines never change the copies" (samples: Samples, fillers: List<Filler>) {
+  plain = source_of(samples + samples).replace("(", "(\n")
+  commented = with_fillers(plain, fillers)
   (before, after) = (corpus_of([("a.py", plain)]).code, corpus_of([("a.py", commented)]).code)
   expect after.tokens == before.tokens and after.lines == before.lines
   expect selection.find_families(after, 6) == selection.find_families(before, 6)
+}
+
+// Asks about the rows from the one that has `fix_start` to the one that has `fix_end`.
+fn places_of_fix(source: Str) -> List<Place> {
+  rows = ["fix_start", "fix_end"].map(
+    word => source.lines().find_where(line => line.contains(word)) else panic("it has the fix")
+  )
+  all_files = corpus_of([("a.py", source)])
+  lines = Range { file: "a.py", from: rows[0] + 1, to: rows[1] + 1 }.lines_in(all_files)
+  places.find_places(all_files.code, lines, 3)
+}
+
+test "nor do they change the places" (before: Samples, after: Samples, fillers: List<Filler>) {
+  plain = ["f(fix_start)\nfix_end(1)\n", "f(a)\ng(2)\n", "f(a)\npass\n", ""]
+    .map(middle => source_of(before) + middle + source_of(after))
+    .join("")
+    .replace("(", "(\n")
+
+  expected = places_of_fix(plain)
+  expect not expected.is_empty() and places_of_fix(with_fillers(plain, fillers)) == expected
 }

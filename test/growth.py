@@ -70,3 +70,14 @@ check("one f-string", messages, 0, "unrenamed  a   a\n\n1 family of copies in 2 
 count = LINE_COUNT // 4
 renames = ["".join(f"{name}{n}, f'{{v{n}}}', " for n in range(count)) for name in "vw"]
 check("many unrenamed names", renames, 0, f"v{count - 1}  v{count - 1}\n\n1 family of copies in 2 files.\n")
+
+before, after = ("".join(statement() for _ in range(LINE_COUNT // 8)) for _ in range(2))
+copies = [before + middle + after for middle in ["del v0\n", "del v0\n", "pass\n", ""]]
+check("long places of each kind", copies, 0, "3 places in 4 files.\n", ["--at", f"0.py:{LINE_COUNT // 8 + 1}"])
+check("a long range", copies, 0, "3 places in 4 files.\n", ["--at", f"0.py:1-{LINE_COUNT // 8}"])
+
+# Each line that's dropped from the start lets the passages take one more at their end.
+uses = [statement()[2:] for _ in range(count)]
+halves = ["".join(f"{name}{n}{use}" for n, use in enumerate(uses)) for name in "vw"]
+clashing = [f"{halves[0]}pass\n{half}" for half in halves]
+check("names that clash across a place", clashing, 0, "1 place in 2 files.\n", ["--at", f"0.py:{count + 1}"])

@@ -28,6 +28,14 @@ def check(folder, sources, expected):
     return [line.split() for line in output.splitlines()]
 
 
+def check_places(folder, at, count, ending):
+    """Every place's heading has to have this ending."""
+    command = [os.environ["PROGRAM"], "--at", at, folder]
+    output = subprocess.run(command, stdout=subprocess.PIPE, check=True, text=True).stdout
+    headings = [line for line in output.splitlines() if line.startswith("Place")]
+    assert len(headings) == count and all(line.endswith(ending) for line in headings), (at, len(headings), headings[:5])
+
+
 long, short = passage(30_000), passage(20)
 rows = check("long", [long, long.replace("v", "w")], "2 copies of 210,000 tokens")
 names = dict.fromkeys(word for word in long.split() if word.startswith("v"))
@@ -39,6 +47,13 @@ assert [row[1] for row in rows[1:2001]] == sorted(f"{n}.py:1-20" for n in range(
 check("back_to_back", [short * 1000], "1000 copies of 140 tokens")
 check("table", ["".join(f"T[{n}] = {n}\n" for n in range(9000))], "1000 copies of 54 tokens")
 check("short_table", ["".join(f"T[{n}] = {n}\n" for n in range(26))], "2 copies of 54 tokens")
+
+check_places("long", "0.py:1-99999", 1, "1.py:1, same, 210,000 tokens")
+check_places("many", "7.py:10", 1999, ".py:10, same, 140 tokens")
+check_places("back_to_back", "0.py:10010", 999, "0 tokens")
+
+# Nine lines make a passage, so the eight on each side are too near to be places.
+check_places("table", "0.py:4500", 9000 - 17, " tokens")
 
 # Reading a named pipe would wait forever.
 os.mkdir("pipe")
