@@ -8,6 +8,9 @@ import ./place { Kind, Passage, Place, is_sound }
 pub fn find_places(code: Code, asked: Span, min_words: Int) -> List<Place> {
   require asked.from < asked.to <= code.lines.size, min_words >= 1
   claim every found in result { is_sound(code.tokens, found, min_words) }
+  claim every later in 0..result.size {
+    every earlier in 0..later { result[earlier].line != result[later].line }
+  }
 
   var search = Search.new(code, asked, min_words), pairs = List<Pair>()
   for line in 0..code.lines.size {
@@ -22,6 +25,8 @@ pub fn find_places(code: Code, asked: Span, min_words: Int) -> List<Place> {
 
   var places = List<Place>(), listed = Set<Size>(), resumed_at = Set<Size>()
   for pair in pairs {
+    invariant every earlier in places { listed.has(earlier.line) }
+
     // Two pairs that compare the same lines before the asked ones have the same place. Two that
     // compare the same lines after them both do so from the first of those on.
     if listed.has(pair.facing.from) or (pair.after > 0 and resumed_at.has(pair.facing.to)) {
