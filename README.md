@@ -44,6 +44,48 @@ and 220 MB. Two odd shapes take time by the square of their length: a run of sta
 each just a literal (20 seconds for 50,000), and with Python 3.11, a string of many megabytes and
 many lines.
 
+## Places that need the same fix
+`--at FILE:LINE` or `--at FILE:FROM-TO` lists the copies of some lines instead of families, whether or
+not you've fixed them yet. Spell FILE as locations print it. It asks about every logical line that's
+wholly or partly in the range, and TO may be past the file's end.
+
+    $ tmp/main example --at orders.py:4
+    Place 1: refunds.py:8, same, 62 tokens
+      #1  orders.py:1-9
+      #2  refunds.py:3-13
+
+      line in #1  kind     #1           #2
+      1           name     order_total  amount_due
+      1           name     items        lines
+      2           name     total        due
+      3           name     item         line
+      4           literal  10           12
+      8           literal  "order"      "refund"
+
+    1 place in 2 files.
+
+#1 holds the asked lines, and #2 is another passage that doesn't overlap it.
+
+| Kind | #2 is | The place is |
+|-|-|-|
+| `same` | a copy of #1 | the line that faces the first asked line |
+| `changed` | a copy apart from the lines that face the asked ones, whose blocks still agree | the same |
+| `missing` | a copy of the lines before and after the asked ones, with nothing between | the line after the gap |
+
+Lines that are left out play no part in the size, the table or how names correspond, and the rest has
+to have the minimum number of tokens. Each place is shown with its largest pair, or on a tie the
+earliest. The `same` places come first and then the others, each with the largest first. An entry is
+left out if an earlier one has its place, or compares some line of #1 with the same line as it does.
+Those after the tenth get only their headings.
+
+It exits with 2 and prints no report if the value is malformed, FROM is under 1 or over TO, the range
+holds no code, or FILE wasn't searched. Other exits are as above, even if there are no places.
+
+On Python's library it takes about as long as the full report, and 160 MB. Asking inside a run of
+back-to-back repeats, such as a table of constants, takes time by the square of the run's length,
+since nearly every repeat is a place with a long pair of its own: 2 seconds for 9,000 lines, and 25
+for 30,000.
+
 ## Limits
 - An attribute and a variable that are spelled alike are one name. So a copy that turns
   `self.name = name` into `self.name = title` isn't found.
@@ -62,8 +104,13 @@ The proofs start from the tokens that Python hands over, and stop before the rep
   isn't proved. If it proposed a family that broke these rules, the program would stop and print no
   report. The checks accept every family that keeps them. An f-string counts as one literal, so
   this says nothing of the names inside it.
-- **What's checked is what's reported.** The families that are handed over to be laid out are just
-  those that passed, for the same code, and for the minimum that the command line gave.
+- **Each place is checked in the same way,** even if only its heading is printed. Its two passages
+  don't overlap. What's compared of them differs only in names and literals, each name there
+  corresponds to exactly one name in the other, and it has the size that's given, which is at least
+  the minimum. Which lines are left out, and the place's line and kind, are only tested.
+- **No logical line is listed as a place twice.**
+- **What's checked is what's reported.** The families or places that are handed over to be laid out
+  are just those that passed, for the same code, and for the minimum that the command line gave.
 - **The differences** worked out for a family include every token that varies between its members,
   with each member's own spelling, and none that doesn't vary. Each way of varying is listed once,
   at its first use, and in the order of those uses.
@@ -84,7 +131,12 @@ The proofs start from the tokens that Python hands over, and stop before the rep
   repeats, the families have to be exactly those of a search that tries every passage and shares
   only the tokenizer. Apart from that, any two copies that don't overlap have to be connected by a
   family. The same tests check that passages are whole lines, and where they may run and end.
-- Comments and blank lines don't change the copies.
+- No place is missed. On small programs, the places, their kinds, passages and order have to be exactly
+  those of a search that tries every two passages. Apart from that, every copy of a passage that holds
+  the asked lines has to give one `same` place. This also covers where a place's passages may run and
+  end, and that their blocks agree across a gap.
+- Which logical lines `--at` asks about, and that a place's table is made from just its compared lines.
+- Comments and blank lines don't change the copies, or the places.
 - Tokenizing, which Python does in a sandbox, and which words are names, keywords or literals. That
   includes encodings, names in other scripts, and that damaged code is read to its end or refused.
   The tests use the Python that builds the program, which `PYTHON` chooses. Some of the code only
@@ -93,7 +145,7 @@ The proofs start from the tokens that Python hands over, and stop before the rep
 - Which names are inside an f-string, and that they're kept with the right text. On random f-strings,
   the `unrenamed` rows have to name just what Python's own parser finds.
 - Runs of repeats, and long lines, names and f-strings, take about as long as other code of their
-  size.
+  size, unless `--at` asks inside a run.
 - Reading the command line, choosing the files, reporting a folder that can't be read, and naming
   what's skipped.
 - Printing the locations and tables. On small programs, each line of the report is compared with the
