@@ -1,18 +1,17 @@
 # Notes
 
 ## Open questions
-- **Should `--at` follow a fix that wraps old lines in a new `if` or `try`?** Here a line that's
-  compared keeps its depth, even if the line that opens its block is left out. So the blocks don't
-  agree across the gap, and the unfixed copy isn't listed as `missing`.
-- **Does a comment or a blank line inside a statement's brackets hold code, for `--at`?** Here it
-  asks for that statement, since the logical line lies partly in the range.
+- **Do comments and blank lines count toward `--min-lines`?** Here they don't, even inside a
+  statement's brackets, or adding one could turn a short passage into a copy, against rule 3. So a
+  member that's printed as `a.py:1-6` may be only four lines long.
 
 ## Rules that must always hold
 1. Within a match, each name corresponds to exactly one name in the other copy, and only names and
    literals differ.
 2. A passage is never matched with text that overlaps it.
 3. Changing comments or blank lines never changes which passages are called copies.
-4. No copy is missed, and no family is printed that a larger one already contains.
+4. No copy is missed, unless its family has no member of `--min-lines` lines or more. No family is
+   printed that a larger one already contains, even if that one is left out as too short.
 5. The table shows everything that differs between the copies, and apart from its `unrenamed` rows,
    nothing that doesn't.
 6. A file that couldn't be searched is never passed over in silence.
@@ -24,11 +23,17 @@
 10. In every entry of `--at`, the two passages don't overlap, and each name in the compared lines
     corresponds to exactly one name in the other copy. Rules 1, 5 and 7 are about those lines only.
 11. Changing comments or blank lines never changes which places are listed for the same asked lines.
+12. With any `--min-lines`, each family that's printed is, apart from its number, exactly one that's
+    printed without the option, and they come in the same order. Without it, none is left out for
+    its length.
 
 ## Other rules
 - A passage is whole logical lines, so a long expression that was pasted into two different kinds of
   statement isn't found.
 - A passage's size counts its names, literals, keywords and operators.
+- Its length, for `--min-lines`, counts the lines of the file that hold any part of one of those. So
+  a line with only a bracket counts, and one with only a backslash doesn't. Every line of a string,
+  a docstring or an f-string counts, even if it's empty or looks like a comment.
 - Spellings that Python takes for one name, such as `ﬁle` and `file`, are one name. It's shown as
   its file first spells it.
 - Attributes, built-ins, keyword arguments, and the `match` and `case` of a match statement are names
@@ -80,9 +85,12 @@
   characters, and is marked `(variant N)` if that would make it look like a different value.
 - The lines of `--at` follow its last colon, and are plain digits, however many. `./a.py` isn't how
   a location spells `a.py`, so it's a file that wasn't searched.
+- A comment or a blank line inside a statement's brackets asks `--at` for that statement.
 - If `--at` names a file that wasn't searched or a range with no code, everything that was skipped
   is still named. A malformed value is refused before anything is read.
 - The blocks of a place's two passages agree if each line is as many blocks deeper or shallower than
   its passage's first line as the line that it faces is.
+- A line that's compared keeps its depth, even if the line that opens its block is left out. So once
+  a fix has wrapped old lines in a new `if` or `try`, an unfixed copy isn't listed as `missing`.
 - Lines that are left out still count for where a passage may run and end, and for whether two
   overlap. So a `changed` passage can't end with a `def` line that faces the last asked line.

@@ -87,6 +87,8 @@ since nearly every repeat is a place with a long pair of its own: 2 seconds for 
 for 30,000.
 
 ## Limits
+- `--at` can miss the unfixed copies once a fix has wrapped old lines in a new block, such as an `if`
+  or a `try`. So ask before making such a fix.
 - An attribute and a variable that are spelled alike are one name. So a copy that turns
   `self.name = name` into `self.name = title` isn't found.
 - Hard links are separate files, so two links to one file are reported as copies of each other.
