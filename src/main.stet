@@ -1,4 +1,4 @@
-// copied-blocks [--min-tokens N] [--at FILE:LINE | --at FILE:FROM-TO] FOLDER
+// copied-blocks [--min-tokens N] [--min-lines N | --at FILE:LINE | --at FILE:FROM-TO] FOLDER
 //
 // Exits with 1 if something in the folder had to be skipped, and with 2 if there's no report.
 import cli
@@ -6,6 +6,7 @@ import io
 import system
 import ./asked
 import ./corpus { Corpus }
+import ./length
 import ./places
 import ./report
 import ./selection
@@ -13,15 +14,39 @@ import ./tokenizer { NotPython }
 
 type MinTokens = Int where it >= 1, "has to be at least 1"
 
+data MinLines { count: Int }
+
+MinLines is Shown {
+  fn text(self) -> Text { "{@count}" }
+}
+
+MinLines is FromText {
+  misfit = "has to be a whole number, at least 1"
+
+  fn read(text: Str) -> MinLines? {
+    digits = text.trim_prefix("+")
+    if digits.is_empty() or not digits.bytes.all(byte => byte.is_digit()) { return none }
+
+    // A number that's too large for an Int is just another length that no member has.
+    count = digits.to_int() else Int.max_value()
+    if count >= 1 { MinLines { count } } else { none }
+  }
+}
+
 // Finds passages of Python code that were pasted and lightly renamed.
 data Options {
   folder: cli.File,
   min_tokens: MinTokens = 50,  // report only passages of at least N tokens
+  // report only families with a copy of at least N lines of code (1 by default)
+  min_lines: MinLines?,
   at: cli.AnyText?,  // list the places that need the same fix as this line, or as FILE:FROM-TO
-}
+} where min_lines is none or at is none, "--min-lines can't be used with --at"
 
 Options is cli.Cli {
-  folder as "FOLDER", min_tokens as "-m --min-tokens N", at as "--at FILE:LINE"
+  folder as "FOLDER",
+  min_tokens as "-m --min-tokens N",
+  min_lines as "--min-lines N",
+  at as "--at FILE:LINE"
 }
 
 // Adds the Python files below `folder`. Returns a line for each thing that it had to skip.
@@ -65,14 +90,16 @@ fn main() -> u8 {
     every read_folder(_, _) returned skipped { skipped.is_empty() }
   }
 
-  // What's reported is what the proved checks passed, for this code and the user's minimum.
+  // What's reported is what the proved checks passed, for this code and the user's minimum. Only
+  // --min-lines leaves any of that out.
   claim before report.describe(reported, families) {
     any selection.find_families(searched, min_words) returned checked {
-      families == checked[..]
-        and identical(searched, reported.code)
-        and any cli.read<Options>(_) returned given {
-          min_words == given.min_tokens and given.at is none
-        }
+      identical(searched, reported.code) and any cli.read<Options>(_) returned given {
+        min_words == given.min_tokens
+          and given.at is none
+          and families == length.long_enough(reported, checked, given.min_lines?.count else 1)[..]
+          and (given.min_lines is not none or families == checked[..])
+      }
     }
   }
 
@@ -98,7 +125,8 @@ fn main() -> u8 {
     lines = rows.lines_in(found) catch e { return refuse(e) }
     report.describe_places(found, places.find_places(found.code, lines, options.min_tokens))
   } else {
-    report.describe(found, selection.find_families(found.code, options.min_tokens))
+    all_families = selection.find_families(found.code, options.min_tokens)
+    report.describe(found, length.long_enough(found, all_families, options.min_lines?.count else 1))
   }
 
   io.write_stdout(output) catch e {

@@ -397,6 +397,193 @@ test "a file that ends inside an f-string is named, and the rest are searched" {
     """
 }
 
+// These are about --min-lines.
+
+fn write_two_line_copies() {
+  Fs.write_file(
+    "src/boxes.py",
+    """
+      def area(box, pad):
+          return (box.right - box.left + 2 * pad) * (box.bottom - box.top + 2 * pad)
+
+      """,
+  )
+
+  Fs.write_file(
+    "src/tiles.py",
+    """
+      def cover(tile, gap):
+          return (tile.right - tile.left + 4 * gap) * (tile.bottom - tile.top + 4 * gap)
+
+      """,
+  )
+}
+
+fn write_five_line_copies() {
+  Fs.write_file(
+    "src/orders.py",
+    """
+      def total(items):
+          result = 0
+          for item in items:
+              result += item.price
+          return result
+
+      """,
+  )
+
+  Fs.write_file(
+    "src/refunds.py",
+    """
+      def due(lines):
+          result = 0
+          for line in lines:
+              result += line.price
+          return result
+
+      """,
+  )
+}
+
+test "a family that's too short is left out, and the rest are numbered and counted without it" {
+  write_two_line_copies()
+  write_five_line_copies()
+  expect run("--min-tokens 15 --min-lines 5 src") == 0 and Log.lines.is_empty()
+  expect Stdout.out == """
+    Family 1: 2 copies of 21 tokens
+      #1  orders.py:1-5
+      #2  refunds.py:1-5
+
+      line in #1  kind  #1     #2
+      1           name  total  due
+      1           name  items  lines
+      3           name  item   line
+
+    1 family of copies in 4 files.
+
+    """
+}
+
+test "one line too few is too short" {
+  write_two_line_copies()
+  write_five_line_copies()
+  expect run("--min-tokens 15 --min-lines 6 src") == 0 and Log.lines.is_empty()
+  expect Stdout.out == "0 families of copies in 4 files.\n"
+}
+
+test "one long member keeps the whole family" {
+  Fs.write_file("src/a.py", "reply = send(host, port, retries=3)\nassert reply.ok\n")
+  Fs.write_file("src/b.py", "answer = send(\n    host, port,\n    retries=5)\nassert answer.ok\n")
+  Fs.write_file("src/c.py", "got = send(host, port,\n           retries=3)\nassert got.ok\n")
+  expect run("--min-tokens 15 --min-lines 4 src") == 0 and Log.lines.is_empty()
+  expect Stdout.out == """
+    Family 1: 3 copies of 16 tokens
+      #1  a.py:1-2
+      #2  b.py:1-4
+      #3  c.py:1-3
+
+      line in #1  kind     #1     #2      #3
+      1           name     reply  answer  got
+      1           literal  3      5       3
+
+    1 family of copies in 3 files.
+
+    """
+}
+
+test "the lines of a string that ends a member are counted" {
+  write_two_line_copies()
+  query = "query = prefix + \"\"\"select id\nfrom users\nwhere active\"\"\"\n"
+  Fs.write_file("src/a.py", "rows = db.cursor()\n{query}")
+  Fs.write_file("src/b.py", "found = db.cursor()\n{query}")
+  expect run("--min-tokens 10 --min-lines 4 src") == 0 and Log.lines.is_empty()
+  expect Stdout.out == """
+    Family 1: 2 copies of 12 tokens
+      #1  a.py:1-4
+      #2  b.py:1-4
+
+      line in #1  kind  #1    #2
+      1           name  rows  found
+
+    1 family of copies in 4 files.
+
+    """
+}
+
+test "a short part of a long family is left out, even though it has a further copy" {
+  write_five_line_copies()
+  Fs.write_file(
+    "src/stock.py",
+    "import shelf\ncount = 0\nfor box in boxes:\n    count += box.size\nprint(count)\n",
+  )
+  expect run("--min-tokens 12 --min-lines 4 src") == 0 and Log.lines.is_empty()
+  expect Stdout.out == """
+    Family 1: 2 copies of 21 tokens
+      #1  orders.py:1-5
+      #2  refunds.py:1-5
+
+      line in #1  kind  #1     #2
+      1           name  total  due
+      1           name  items  lines
+      3           name  item   line
+
+    1 family of copies in 3 files.
+
+    """
+}
+
+test "a family with enough lines still needs enough tokens" {
+  write_two_line_copies()
+  write_five_line_copies()
+  expect run("--min-tokens 30 --min-lines 2 src") == 0 and Log.lines.is_empty()
+  expect Stdout.out == """
+    Family 1: 2 copies of 36 tokens
+      #1  boxes.py:1-2
+      #2  tiles.py:1-2
+
+      line in #1  kind     #1    #2
+      1           name     area  cover
+      1           name     box   tile
+      1           name     pad   gap
+      2           literal  2     4
+
+    1 family of copies in 4 files.
+
+    """
+}
+
+test "the minimum is one line unless it's given" {
+  Fs.write_file("src/a.py", "f(1)\nf(2)\n")
+  (option, count) =
+    each(("", "1 family"), ("--min-lines 1", "1 family"), ("--min-lines 2", "0 families"))
+  expect run("src -m 4 {option}") == 0 and Stdout.out.ends_with("{count} of copies in 1 file.\n")
+}
+
+test "a comment and a blank line don't make a member long enough" {
+  (min_lines, output) = each((5, expected), (6, "0 families of copies in 2 files.\n"))
+  expect run("shop -m 10 --min-lines {min_lines}") == 0 and Stdout.out == output
+}
+
+test "no minimum of lines is too large" {
+  min_lines = each("+6", "06", "9223372036854775807", "99999999999999999999999")
+  expect run("shop -m 10 --min-lines {min_lines}") == 0
+  expect Stdout.out == "0 families of copies in 2 files.\n"
+}
+
+test "a minimum of lines that isn't a whole number from 1 up gives no report" {
+  write_five_line_copies()
+  value = each("0", "-1", "-99999999999999999999999", "2.5", "1e3", "1_0", "+", "++1", "few", "٣")
+  expect run(each("--min-lines {value} src", "src --min-lines=", "src --min-lines")) == 2
+  expect Stdout.out == "" and Log.lines.size == 1 and Log.lines[0].contains("--min-lines")
+}
+
+test "nor does any minimum of lines together with --at" {
+  write_five_line_copies()
+  expect run("--min-tokens 15 --min-lines {each(1, 5)} --at orders.py:4 src") == 2
+  expect Log.lines == ["copied-blocks: --min-lines can't be used with --at (see --help)"]
+  expect Stdout.out == ""
+}
+
 // The rest of this file is about --at.
 
 const order_total = """
