@@ -1,5 +1,6 @@
 import file_details
 import system { FakeDisk, FakeEnv, FakeLog, FakeStdout }
+import ./helpers { Samples, source_of }
 
 const orders = """
   def total(items):
@@ -582,6 +583,42 @@ test "nor does any minimum of lines together with --at" {
   expect run("--min-tokens 15 --min-lines {each(1, 5)} --at orders.py:4 src") == 2
   expect Log.lines == ["copied-blocks: --min-lines can't be used with --at (see --help)"]
   expect Stdout.out == ""
+}
+
+fn printed_by(command: Str) -> Text {
+  earlier = Stdout.out.size
+  expect run(command) == 0
+  Stdout.out[earlier..].utf8() else panic("a report is text")
+}
+
+// The most lines that any location in `printed` runs over.
+fn longest_location(printed: Str) -> Int {
+  ranges = printed.words().filter(word => word.contains(".py:")).map(word => asked.parse(word))
+  ranges.map(range => range.to - range.from + 1).max() else panic("a family has locations")
+}
+
+// These programs have no comments or blank lines, so a member's location gives its length.
+test "any minimum of lines gives the full report, less the families that are too short" (
+  first: Samples,
+  pasted: Samples,
+  last: Samples,
+) {
+  wrapped = source_of(pasted + last).replace("(", "(\n").replace("'x'", "'''x\ny'''")
+  Fs.write_file("src/a.py", source_of(first + pasted))
+  Fs.write_file("src/b.py", wrapped)
+  (listing, _) = ("\n" + printed_by("src -m 5")).trim_end().cut_last('\n')
+  families = listing.split_text("\nFamily ").list()
+  for min_lines in [1, 2, 3, 5, 9] {
+    kept = families[1..].filter(found => longest_location(found) >= min_lines)
+    var output = ""
+    for at, found in kept {
+      (_, some(unnumbered)) = found.cut(':') else panic("a family has a heading")
+      output.add("Family {at + 1}:{unnumbered}\n")
+    }
+
+    output.add("{kept.size.with_noun("family", "families")} of copies in 2 files.\n")
+    expect printed_by("src -m 5 --min-lines {min_lines}") == output
+  }
 }
 
 // The rest of this file is about --at.

@@ -3,6 +3,7 @@ import system
 import ./asked { Range }
 import ./code { Span }
 import ./helpers { Part, Samples, f_string_of, names_of, source_of }
+import ./length
 import ./places
 import ./plain { Program, is_word }
 import ./selection
@@ -307,6 +308,17 @@ test "comments and blank lines never change the copies" (samples: Samples, fille
   (before, after) = (corpus_of([("a.py", plain)]).code, corpus_of([("a.py", commented)]).code)
   expect after.tokens == before.tokens and after.lines == before.lines
   expect selection.find_families(after, 6) == selection.find_families(before, 6)
+}
+
+test "nor do they change which are long enough" (samples: Samples, fillers: List<Filler>) {
+  plain = source_of(samples + samples).replace("(", "(\n")
+  before = corpus_of([("a.py", plain)])
+  after = corpus_of([("a.py", with_fillers(plain, fillers))])
+  families = selection.find_families(before.code, 6)
+  for min_lines in 1..=plain.lines().size {
+    expect length.long_enough(after, families, min_lines)
+      == length.long_enough(before, families, min_lines)
+  }
 }
 
 // Asks about the rows from the one that has `fix_start` to the one that has `fix_end`.

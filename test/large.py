@@ -36,6 +36,14 @@ def check_places(folder, at, count, ending):
     assert len(headings) == count and all(line.endswith(ending) for line in headings), (at, len(headings), headings[:5])
 
 
+def check_longest(folder, line_count):
+    """The folder's one family has to be kept at this --min-lines, and left out at the next."""
+    for min_lines, beginning in [(line_count, "Family 1: "), (line_count + 1, "0 families ")]:
+        command = [os.environ["PROGRAM"], "--min-lines", str(min_lines), folder]
+        output = subprocess.run(command, stdout=subprocess.PIPE, check=True, text=True).stdout
+        assert output.startswith(beginning), (folder, min_lines, output[:99])
+
+
 long, short = passage(30_000), passage(20)
 rows = check("long", [long, long.replace("v", "w")], "2 copies of 210,000 tokens")
 names = dict.fromkeys(word for word in long.split() if word.startswith("v"))
@@ -47,6 +55,9 @@ assert [row[1] for row in rows[1:2001]] == sorted(f"{n}.py:1-20" for n in range(
 check("back_to_back", [short * 1000], "1000 copies of 140 tokens")
 check("table", ["".join(f"T[{n}] = {n}\n" for n in range(9000))], "1000 copies of 54 tokens")
 check("short_table", ["".join(f"T[{n}] = {n}\n" for n in range(26))], "2 copies of 54 tokens")
+
+check_longest("long", 30_000)
+check_longest("many", 20)
 
 check_places("long", "0.py:1-99999", 1, "1.py:1, same, 210,000 tokens")
 check_places("many", "7.py:10", 1999, ".py:10, same, 140 tokens")
