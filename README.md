@@ -31,6 +31,12 @@ It searches the `.py` files in the folder and below it, apart from symbolic link
 names start with a dot. Copies are whole logical lines, of at least 50 tokens unless you pass
 `--min-tokens N`. The longest come first. NOTES.md has the finer rules.
 
+`--min-lines N` leaves out each family that has no member of N lines or more, and nothing takes its
+place. The others are printed whole, and only they are numbered and counted. A statement or a string
+that runs over three lines counts as three. Comments and blank lines don't count, so a member may be
+shorter than its location suggests. N is a whole number, at least 1, and is 1 by default. The option
+can't be given with `--at`, since a short copy needs a fix as much as a long one.
+
 In a location, each byte of a path that isn't UTF-8, or that's part of a control character, a line
 or paragraph separator or a direction mark, is printed as in `caf\xe9.py`. A path's own backslash is
 printed as `\\`.
@@ -112,7 +118,10 @@ The proofs start from the tokens that Python hands over, and stop before the rep
   the minimum. Which lines are left out, and the place's line and kind, are only tested.
 - **No logical line is listed as a place twice.**
 - **What's checked is what's reported.** The families or places that are handed over to be laid out
-  are just those that passed, for the same code, and for the minimum that the command line gave.
+  are just those that passed, for the same code, and for the minimum of tokens that the command line
+  gave. Only `--min-lines` leaves any of them out.
+- **`--min-lines` only leaves out families.** Those that remain are whole and in the same order, and
+  are just the ones with a member that's measured at N lines or more. The measuring is only tested.
 - **The differences** worked out for a family include every token that varies between its members,
   with each member's own spelling, and none that doesn't vary. Each way of varying is listed once,
   at its first use, and in the order of those uses.
@@ -138,7 +147,9 @@ The proofs start from the tokens that Python hands over, and stop before the rep
   the asked lines has to give one `same` place. This also covers where a place's passages may run and
   end, and that their blocks agree across a gap.
 - Which logical lines `--at` asks about, and that a place's table is made from just its compared lines.
-- Comments and blank lines don't change the copies, or the places.
+- How many lines a member has. On small programs, the report with `--min-lines` has to be the full
+  one, less the families that are too short, and renumbered.
+- Comments and blank lines don't change the copies, which of them are long enough, or the places.
 - Tokenizing, which Python does in a sandbox, and which words are names, keywords or literals. That
   includes encodings, names in other scripts, and that damaged code is read to its end or refused.
   The tests use the Python that builds the program, which `PYTHON` chooses. Some of the code only
