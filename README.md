@@ -101,41 +101,43 @@ for 30,000.
 - Text in another encoding that passes for UTF-8 is shown as UTF-8, as GBK's `'谢谢'` is shown as
   `'лл'`.
 - An f-string that reuses its own quotes within its braces is only read as one string if the program
-  was built with Python 3.12 or later. With 3.11, it may miss its `unrenamed` rows.
+  was built with Python 3.12 or later. With 3.11, its file may be skipped. Or, with no warning, a
+  copy, a difference on that line or an `unrenamed` row may be missed.
 
 ## What's proved
-The proofs start from the tokens that Python hands over, and stop before the report is laid out.
+The proofs are about the tokens that Python hands over, and stop before the report is laid out. So
+tokenizing is only tested, and so is all that's printed, including file names, line numbers and
+tables. An f-string counts as one literal, whatever names are inside it.
 
-- **Checked on every run, by checks that are proved:** any two members of a family differ only in
-  names and literals, each name in one corresponds to exactly one name in the other, and they don't
-  overlap. Each member has the minimum number of tokens, and lies in one file. The search itself
-  isn't proved. If it proposed a family that broke these rules, the program would stop and print no
-  report. The checks accept every family that keeps them. An f-string counts as one literal, so
-  this says nothing of the names inside it.
-- **Each place is checked in the same way,** even if only its heading is printed. Its two passages
-  don't overlap. What's compared of them differs only in names and literals, each name there
-  corresponds to exactly one name in the other, and it has the size that's given, which is at least
-  the minimum. Which lines are left out, and the place's line and kind, are only tested.
+Nothing proves that every copy or place is found, or that every one that's found is kept. The search
+itself is only tested.
+
+- **A family's members are copies.** Any two differ only in names and literals, each name in one
+  corresponds to exactly one name in the other, and they don't overlap. Each has at least
+  `--min-tokens` tokens, and lies in one file.
+- **A place's two passages are copies, apart from any lines that are left out.** They don't overlap.
+  The rest differs only in names and literals, its names correspond one to one, and it has the size
+  that's given, which is at least `--min-tokens`. It's only tested that #1 holds the asked lines,
+  that each passage lies in one file, and that the place has the right line, kind and left-out lines.
+- **Those two rules are checked on every run,** for each family or place in the report. If the search
+  broke one, the program would stop and print no report. The checks are proved to accept just what
+  keeps the rules.
 - **No logical line is listed as a place twice.**
-- **What's checked is what's reported.** The families or places that are handed over to be laid out
-  are just those that passed, for the same code, and for the minimum of tokens that the command line
-  gave. Only `--min-lines` leaves any of them out.
-- **`--min-lines` only leaves out families.** Those that remain are whole and in the same order, and
-  are just the ones with a member that's measured at N lines or more. The measuring is only tested.
-- **The differences** worked out for a family include every token that varies between its members,
-  with each member's own spelling, and none that doesn't vary. Each way of varying is listed once,
-  at its first use, and in the order of those uses.
-- **The unrenamed names** worked out for a family are just those that some member has where the
-  members' names differ, and that were found inside a literal which is the same in every member.
-  Each is listed once, at the first such literal, and in the order of those literals. Finding the
-  names inside an f-string, and their order within one string, are only tested.
-- **The numbers stand for the text.** The checks and the differences compare numbered tokens. Each
-  token keeps the kind and the text that it was added with, and two have the same number exactly
-  when they have the same text.
-- **The exit status** of a search is only 0 or 1 if the whole report was written. It's only 0 if
-  every file that the program tried to read was read and tokenized. Each file that's read is given
-  whole to the tokenizer, and all of its tokens are added to the search. A file that can't be
-  tokenized adds nothing.
+- **`--min-lines` only leaves out families.** It keeps just those with a member of N lines or more,
+  whole and in the same order. Without the option, it keeps them all. Counting a member's lines is
+  only tested.
+- **The `name` and `literal` rows** that are worked out for a table cover every token that varies
+  between the members, and none that doesn't. Each has every member's value. Each way of varying has
+  one row, at its first use, and they're in the order of the code.
+- **The `unrenamed` rows** that are worked out cover just the names that are in a `name` row, and
+  also in an f-string that's the same in every member. Each has one row, at the first such string,
+  and they're in the order of those strings. Finding the names inside an f-string, and their order
+  within it, are only tested.
+- **No token is lost or mixed up as a file is read.** Each file that's read is tokenized whole, and
+  all of its tokens are stored with their kind and text. A file that can't be tokenized adds none.
+  That the search is then given all of the stored files is only tested.
+- **A search only exits with 0 or 1 if the whole report was written.** It only exits with 0 if every
+  file that it tried to read was read and tokenized. Choosing those files is only tested.
 
 ## What's only tested
 - No copy is missed, and no family is contained in another. On small programs, many of them full of
