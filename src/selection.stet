@@ -1,6 +1,7 @@
 // Chooses which of the search's groups are reported as families.
 import ./code { Code }
 import ./family { Family, is_reportable, is_sound }
+import ./holders { Holders }
 import ./search { Group }
 
 // Returns the families whose passages have at least `min_words` words, longest passage first.
@@ -35,14 +36,10 @@ fn without_redundant(code: Code, take groups: List<Group>) -> List<Group> {
     group => (-code.words_in(group.firsts[0], group.count), -group.firsts.size, group.firsts[0])
   )
 
-  var kept = List<Group>()
-  var kept_by_line = List.filled(code.lines.size, List<Size>())
+  var kept = List<Group>(), holders = Holders.new()
   for group in take groups {
-    if kept_by_line[group.firsts[0]].any(larger => is_redundant(group, kept[larger])) { continue }
-    for first in group.firsts {
-      for line in first..first + group.count { kept_by_line[line].push(kept.size) }
-    }
-
+    if holders.any_near(group.firsts[0], larger => is_redundant(group, kept[larger])) { continue }
+    holders.add(kept.size, group)
     kept.push(group)
   }
 
@@ -52,6 +49,8 @@ fn without_redundant(code: Code, take groups: List<Group>) -> List<Group> {
 // Whether `larger` already tells what `group` does. Each of the group's members has to start in a
 // different one of its members, since two in the same one are a match that it doesn't show.
 fn is_redundant(group: Group, larger: Group) -> Bool {
+  if group.firsts.size > larger.firsts.size { return false }
+
   var offsets = List<Int>(), previous_holder = -1, is_in_run = false
   for first in group.firsts {
     holder = holder_of(first, larger) else return false

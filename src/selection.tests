@@ -208,6 +208,22 @@ test "nothing is missed, made up or repeated" (
   expect_complete([source_of(first + pasted), source_of(pasted + last)], min_words)
 }
 
+type Spots = List<u8> where 2 <= it.size <= 6
+type Original = List<Sample> where it.size <= 8
+
+test "nor among forks, which each add a line to the same code" (
+  original: Original,
+  spots: Spots,
+  min_words: MinWords,
+) {
+  forks = spots.map(spot => {
+    at = Int(spot) % (original.size + 1)
+    source_of(original[..at]) + "pass\n" + source_of(original[at..])
+  })
+
+  expect_complete(forks, min_words)
+}
+
 test "nor is it in any short program of three kinds of line" {
   set_time_limit(120s)
   lines = ["a = a\n", "a = b\n", "pass\n"]
