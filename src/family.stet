@@ -50,32 +50,75 @@ pub spec fn is_reportable(code: Code, family: Family, min_words: Int) -> Bool {
   }
 }
 
+// This is for a family that has passed its check. Copies have equally many words, so only one
+// member's are counted.
 pub fn Family.can_be_reported(self, code: Code, min_words: Int) -> Bool {
-  claim result == is_reportable(code, self, min_words)
+  claim if is_sound(code.tokens, self) { result == is_reportable(code, self, min_words) }
 
   if @size == 0 { return false }
   for start in @starts {
     end = start + @size
     if end > code.tokens.size or code.file_of(start) != code.file_of(end - 1) { return false }
-    words = code.tokens[start..end].count(token => token.kind is :name | :literal | :syntax)
-    if words < min_words { return false }
   }
 
-  true
+  first = code.tokens[@starts[0]..@starts[0] + @size]
+  first.count(token => token.kind is :name | :literal | :syntax) >= min_words
 }
 
 pub fn Family.passes_check(self, tokens: [Token]) -> Bool {
   claim result == is_sound(tokens, self)
 
-  if @size == 0 or @starts.size < 2 { return false }
+  var checker = Checker.new(tokens)
+  checker.passes(self)
+}
+
+// Checks many families of the same tokens. Forks of a file make thousands of long families that
+// share their lines. But any part of a copy is a copy, so two passages are only read once.
+pub type Checker {
+  pub readonly tokens: [Token],
+  // Long copies, by the distance between them, and by the blocks that a long part may start in.
+  known: Map<(Int, Size), Copies> = Map(),
+}
+  claim every _, copies in @known { are_copies(@tokens, copies.a, copies.b, copies.size) }
+
+const block_tokens = 256
+
+// Two passages of `size` tokens, by their first tokens.
+data Copies { a: Size, b: Size, size: Size }
+
+pub fn Checker.new(tokens: [Token]) -> Checker { Checker { tokens } }
+
+pub fn Checker.passes(edit self, family: Family) -> Bool {
+  claim result == is_sound(@tokens, family)
+
+  Family { starts, size } = family
+  if size == 0 or starts.size < 2 { return false }
 
   // Both rules are transitive, so it's enough to compare neighbors.
-  for next in 1..@starts.size {
-    if @starts[next - 1] + @size > @starts[next] { return false }
-    if not check_copies(tokens, @starts[next - 1], @starts[next], @size) { return false }
+  for next in 1..starts.size {
+    if starts[next - 1] + size > starts[next] { return false }
+    if not @check(starts[next - 1], starts[next], size) { return false }
   }
 
   true
+}
+
+fn Checker.check(edit self, a: Size, b: Size, size: Size) -> Bool {
+  claim result == are_copies(@tokens, a, b, size)
+
+  first_block = a / block_tokens
+  if @known.get((b - a, first_block)) is some(known) and known.include(a, b, size) { return true }
+  if not check_copies(@tokens, a, b, size) { return false }
+  for block in first_block..first_block + size / block_tokens {
+    @known[(b - a, block)] = Copies { a, b, size }
+  }
+
+  true
+}
+
+// Whether the passages at `a` and `b` are the same part of each of these.
+fn Copies.include(self, a: Size, b: Size, size: Size) -> Bool {
+  a - @a == b - @b and @a <= a and a + size <= @a + @size
 }
 
 fn check_copies(tokens: [Token], a: Size, b: Size, size: Size) -> Bool {

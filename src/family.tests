@@ -28,6 +28,21 @@ test "members may touch, but not overlap or run past the end" {
   expect not Family { starts: [0, each(0, 2, 6)], size: 4 }.passes_check(tokens)
 }
 
+test "parts of a long copy pass, but not if they're shifted or run past either of its ends" {
+  middle = "a = b + 1\n".repeat(200)
+  tokens = code_of(["pass\n{middle}pass", "raise\n{middle}raise"]).tokens
+  var checker = Checker.new(tokens)
+  passes = [
+    (2, 1206, 1200),
+    (602, 1806, 600),
+    (602, 1807, 500),
+    (0, 1204, 600),
+    (602, 1806, 601),
+  ].map(((a, b, size)) => checker.passes(Family { starts: [a, b], size }))
+
+  expect passes == [true, true, false, false, false]
+}
+
 test "a family needs two members with something in them" {
   expect not is_family(["a"])
   expect not Family { starts: [0, 0], size: 0 }.passes_check([])

@@ -1,6 +1,6 @@
 // Chooses which of the search's groups are reported as families.
 import ./code { Code }
-import ./family { Family, is_reportable, is_sound }
+import ./family { Checker, Family, is_reportable, is_sound }
 import ./holders { Holders }
 import ./search { Group }
 
@@ -9,16 +9,14 @@ pub fn find_families(code: Code, min_words: Int) -> List<Family> {
   claim every each_family in result { is_sound(code.tokens, each_family) }
   claim every each_family in result { is_reportable(code, each_family, min_words) }
 
-  var families = List<Family>()
+  var families = List<Family>(), checker = Checker.new(code.tokens)
   for group in without_redundant(code, search.find_groups(code, min_words)) {
     found = Family {
       starts: group.firsts.map(first => code.lines[first].start),
       size: code.tokens_in(group.firsts[0], group.count),
     }
 
-    if not found.passes_check(code.tokens) {
-      panic("the search proposed passages that aren't copies")
-    }
+    if not checker.passes(found) { panic("the search proposed passages that aren't copies") }
 
     if not found.can_be_reported(code, min_words) {
       panic("the search proposed a passage that's too short, or that's in two files")
