@@ -18,9 +18,32 @@ spec fn is_spelled_at(tokens: [Token], family: Family, offset: Int, spellings: [
   }
 }
 
-// Places that vary in the same way share one Difference. They're in order of first use.
-pub fn find_differences(tokens: [Token], family: Family) -> List<Difference> {
+pub spec fn marks_what_varies(tokens: [Token], family: Family, varies: [Bool]) -> Bool {
+  varies.size == family.size
+    and every offset in 0..family.size { varies[offset] == varies_at(tokens, family, offset) }
+}
+
+// Says for each offset whether the members differ there. It reads one member after another, which
+// is much quicker than reading across hundreds of them.
+pub fn mark_what_varies(tokens: [Token], family: Family) -> List<Bool> {
   require every start in family.starts { start + family.size <= tokens.size }
+  claim marks_what_varies(tokens, family, result)
+
+  var varies = List.filled(family.size, false)
+  for start in family.starts {
+    first = tokens[family.starts[0]..family.starts[0] + family.size]
+    for offset, token in tokens[start..start + family.size] {
+      if token.spelling != first[offset].spelling { varies[offset] = true }
+    }
+  }
+
+  varies
+}
+
+// Places that vary in the same way share one Difference. They're in order of first use.
+pub fn find_differences(tokens: [Token], family: Family, varies: [Bool]) -> List<Difference> {
+  require every start in family.starts { start + family.size <= tokens.size }
+  proved require marks_what_varies(tokens, family, varies)
 
   // Nothing that differs is left out.
   claim every offset in 0..family.size {
@@ -64,9 +87,10 @@ pub fn find_differences(tokens: [Token], family: Family) -> List<Difference> {
       }
     }
 
+    if not varies[offset] { continue }
     spellings = family.starts.map(start => tokens[start + offset].spelling)
     prove is_spelled_at(tokens, family, offset, spellings)
-    if spellings.any(spelling => spelling != spellings[0]) and not seen.has(spellings) {
+    if not seen.has(spellings) {
       seen.add(spellings)
       differences.push(Difference { offset, spellings })
     }

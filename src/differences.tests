@@ -4,7 +4,7 @@ import ./helpers { code_of }
 fn differences_of(files: [Str]) -> List<Text> {
   code = code_of(files)
   whole = Family { starts: code.lines.map(line => line.start), size: code.lines[0].end }
-  find_differences(code.tokens, whole).map(
+  find_differences(code.tokens, whole, mark_what_varies(code.tokens, whole)).map(
     found => "{found.offset}: {found.spellings.map(spelling => code.texts[spelling]).join(" ")}"
   )
 }

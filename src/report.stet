@@ -115,13 +115,14 @@ data Finding { offset: Size, kind: Text, values: List<Text> }
 fn findings_in(corpus: Corpus, tokens: [Token], found: Family) -> List<Finding> {
   proved require every token in tokens { token.spelling < corpus.names_in.size }
 
-  var findings = differences.find_differences(tokens, found).map(difference => Finding {
+  varies = differences.mark_what_varies(tokens, found)
+  var findings = differences.find_differences(tokens, found, varies).map(difference => Finding {
     offset: difference.offset,
     kind: tokens[found.starts[0] + difference.offset].kind.name,
     values: values_of(corpus, difference.spellings),
   })
 
-  for missed in unrenamed.find_unrenamed(tokens, corpus.names_in, found) {
+  for missed in unrenamed.find_unrenamed(tokens, corpus.names_in, found, varies) {
     values = values_of(corpus, List.filled(found.starts.size, missed.spelling))
     findings.push(Finding { offset: missed.offset, kind: "unrenamed", values })
   }

@@ -1,7 +1,7 @@
 // Finds the names that a family renames, but that are still in an f-string which no member changed.
 // `names` has the names in each spelling, as Tokenizer.names_in gives them.
 import ./code { Token }
-import ./differences { varies_at }
+import ./differences { marks_what_varies, varies_at }
 import ./family { Family }
 
 // `offset` is the first such string's place in a passage. `spelling` is how a member spells the
@@ -35,10 +35,16 @@ spec fn is_kept_at(
 }
 
 // They're in the order of the code, even within one string.
-pub fn find_unrenamed(tokens: [Token], names: [List<Text>], family: Family) -> List<Unrenamed> {
+pub fn find_unrenamed(
+  tokens: [Token],
+  names: [List<Text>],
+  family: Family,
+  varies: [Bool],
+) -> List<Unrenamed> {
   require family.starts.size > 0
   require every start in family.starts { start + family.size <= tokens.size }
   proved require every token in tokens { token.spelling < names.size }
+  proved require marks_what_varies(tokens, family, varies)
 
   // No renamed name is left out, or is listed later than a string that keeps it.
   claim every at in 0..family.size {
@@ -70,7 +76,7 @@ pub fn find_unrenamed(tokens: [Token], names: [List<Text>], family: Family) -> L
     }
   }
 
-  var waiting = renamed_names(tokens, names, family), missed = List<Unrenamed>()
+  var waiting = renamed_names(tokens, names, family, varies), missed = List<Unrenamed>()
   spec renamed = waiting
   for offset in 0..family.size {
     invariant every name, _ in renamed {
@@ -87,7 +93,7 @@ pub fn find_unrenamed(tokens: [Token], names: [List<Text>], family: Family) -> L
     }
 
     token = tokens[family.starts[0] + offset]
-    if token.kind != :literal or varies(tokens, family, offset) { continue }
+    if token.kind != :literal or varies[offset] { continue }
     spec before = missed
     for done, name in names[token.spelling] {
       invariant before.is_prefix_of(missed)
@@ -109,10 +115,16 @@ pub fn find_unrenamed(tokens: [Token], names: [List<Text>], family: Family) -> L
 }
 
 // Gives the first spelling of each name that any member has where the members' names differ.
-fn renamed_names(tokens: [Token], names: [List<Text>], family: Family) -> Map<Text, Size> {
+fn renamed_names(
+  tokens: [Token],
+  names: [List<Text>],
+  family: Family,
+  varies: [Bool],
+) -> Map<Text, Size> {
   require family.starts.size > 0
   require every start in family.starts { start + family.size <= tokens.size }
   proved require every token in tokens { token.spelling < names.size }
+  proved require marks_what_varies(tokens, family, varies)
   claim every name, spelling in result {
     is_in_name_row(tokens, family, spelling) and names[spelling].has(name)
   }
@@ -127,9 +139,7 @@ fn renamed_names(tokens: [Token], names: [List<Text>], family: Family) -> Map<Te
 
   var renamed = Map<Text, Size>()
   for offset in 0..family.size {
-    if tokens[family.starts[0] + offset].kind != :name or not varies(tokens, family, offset) {
-      continue
-    }
+    if tokens[family.starts[0] + offset].kind != :name or not varies[offset] { continue }
 
     for start in family.starts {
       spelling = tokens[start + offset].spelling
@@ -140,9 +150,4 @@ fn renamed_names(tokens: [Token], names: [List<Text>], family: Family) -> Map<Te
   }
 
   renamed
-}
-
-fn varies(tokens: [Token], family: Family, offset: Size) -> Bool {
-  first = tokens[family.starts[0] + offset]
-  family.starts.any(start => tokens[start + offset].spelling != first.spelling)
 }
