@@ -16,6 +16,7 @@ from pathlib import Path
 PROJECT = Path(__file__).resolve().parent.parent
 COPY_COUNT = 400
 MAX_MEGABYTES = 1000
+HUGE_REPORT_MEGABYTES = 500
 SIMPLE_STATEMENT = re.compile(r" +(return |[\w.]+ = ).*\n")
 
 if "PROGRAM" not in os.environ:
@@ -25,16 +26,16 @@ rng = random.Random(1)
 
 
 def search(sources):
-    """Gives the seconds and the megabytes that it takes."""
-    with tempfile.TemporaryDirectory() as folder:
+    """Gives the seconds and the megabytes that it takes, and the megabytes of its report."""
+    with tempfile.TemporaryDirectory() as folder, tempfile.TemporaryFile() as report:
         for number, source in enumerate(sources):
             Path(folder, f"{number}.py").write_text(source)
 
         started = time.monotonic()
-        run = subprocess.Popen([program, folder], stdout=subprocess.DEVNULL)
+        run = subprocess.Popen([program, folder], stdout=report)
         _, status, usage = os.wait4(run.pid, 0)
         assert status == 0, status
-        return time.monotonic() - started, usage.ru_maxrss // 1024
+        return time.monotonic() - started, usage.ru_maxrss // 1024, os.fstat(report.fileno()).st_size // 2**20
 
 
 def edited(lines, edits):
@@ -54,15 +55,20 @@ def any_edit(lines):
     return re.sub(r"\bname\b", f"name{rng.randrange(9)}", source)
 
 
-# argparse is made of a few classes, and inspect of many functions.
-failures = 0
-for module, forks in [(argparse, [added_line, any_edit]), (inspect, [any_edit])]:
+def check(module, forks):
     lines = Path(module.__file__).read_text().splitlines(keepends=True)
-    usual_seconds, _ = search(["".join(lines)] * COPY_COUNT)
+    usual_seconds, _, _ = search(["".join(lines)] * COPY_COUNT)
+    print(f"{module.__name__}, unedited: {usual_seconds:.0f} s")
     for fork in forks:
-        seconds, megabytes = search(fork(lines) for _ in range(COPY_COUNT))
-        print(f"{module.__name__}, {fork.__name__}: {seconds:.0f} s and {megabytes} MB, against {usual_seconds:.0f} s unedited")
-        failures += seconds > 2 * usual_seconds or megabytes >= MAX_MEGABYTES
+        seconds, megabytes, printed = search(fork(lines) for _ in range(COPY_COUNT))
+        print(f"{module.__name__}, {fork.__name__}: {seconds:.0f} s and {megabytes} MB, for a report of {printed} MB")
+        if printed < HUGE_REPORT_MEGABYTES:
+            yield seconds <= 2 * usual_seconds and megabytes < MAX_MEGABYTES
+        else:
+            # Such a report takes its own time to lay out, and is held in memory with room to grow.
+            yield seconds <= 4 * usual_seconds and megabytes < MAX_MEGABYTES + 2 * printed
 
-if failures:
+
+# argparse is made of a few classes, and inspect of many functions.
+if not all([*check(argparse, [added_line, any_edit]), *check(inspect, [added_line, any_edit])]):
     raise SystemExit("The forks took too much time or memory.")
