@@ -1,5 +1,5 @@
 #!/usr/bin/env python3
-"""Runs `stet test` with each Python from 3.12 on that's on the PATH, or that pyenv has installed.
+"""Runs `stet test --scripts` with each Python from 3.12 on that's on the PATH, or that pyenv has installed.
 
 Those versions tokenize an f-string in parts, so they reach code in src/tokenizer.py that 3.11 never
 does. This fails if the tests fail with any of them, or if there's none.
@@ -45,7 +45,7 @@ if not pythons:
 failed = []
 for path, version in pythons.items():
     print(f"Trying Python {version} ({path})", flush=True)
-    if subprocess.run(["stet", "test"], cwd=PROJECT, env=os.environ | {"PYTHON": path}).returncode != 0:
+    if subprocess.run(["stet", "test", "--scripts"], cwd=PROJECT, env=os.environ | {"PYTHON": path}).returncode != 0:
         failed.append(version)
 
 print(f"Tried Python {', '.join(pythons.values())}.", flush=True)
