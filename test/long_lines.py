@@ -4,9 +4,12 @@
 It's Python's tokenize that can be slow at this, so slow/newer_pythons.py runs it with other versions.
 """
 import os
+import random
 import subprocess
 import tempfile
 import time
+
+rng = random.Random(1)
 
 
 def search(source, timeout=None):
@@ -29,3 +32,9 @@ def check(shape, items):
 
 
 check("numbers", [f"{n}, " for n in range(100_000, 350_000)])
+
+# Each kind of item by itself, and then a mix. Some have no blanks, some no commas and some no words.
+ITEMS = ["1.5e-7,", "a+", "1e+5*", "a.b.", "e-", "[],", "()", "'','',", "'a, #b' ", "'a'", "f'{a}',", "{'é':名},", "not "]
+for item in ITEMS:
+    check(item, [item] * (150_000 // len(item)))
+check("a mix", rng.choices(ITEMS, k=30_000))
