@@ -95,6 +95,39 @@ test "an f-string is one literal" {
   expect shown(`f"é{a:{b}}" + c`) == `literal:f"é{a:{b}}" + name:c newline`
 }
 
+// From Python 3.12 on, a line is tokenized in pieces of about 1,000 characters. The blanks move
+// the first piece's end through all of the code after them.
+test "a long line is read as a short one is, wherever it's cut" {
+  code = each(
+    "1.5, 1.e5, .5, 1e-5, 1_0.0E+1j, 0xe+1, a.b, a1.e, ..., a**b, c->d",
+    `rb'a, \'b\', \\', '', """c, ""d""", f'{a!r:>{b},} {{c}}, \N{EM DASH}'`,
+    "é, 名,  # it's a, (b\n  c,",
+    "'''a,\n# b, c''', 'd,\\\ne',",
+  )
+
+  short = Tokenizer.read("if a:\n  [{code}\n]; b,\nc")
+  for blanks in 990 - code.size..1010 {
+    expect Tokenizer.read("if a:\n  [{" ".repeat(blanks)}{code}\n]; b,\nc") == short
+  }
+}
+
+test "nor does a long indent, or a long comment at any depth, change anything" {
+  (indent, note) = (" ".repeat(3000), "# it's (a, ".repeat(300))
+  expect Tokenizer.read("if a:\n{indent}b {note}\n{note}\n{indent}[c, {note}\nd]")
+    == Tokenizer.read("if a:\n b\n\n [c,\nd]")
+}
+
+fn refusal_of(source: Str) -> NotPython? {
+  _ = Tokenizer.read(source) catch NotPython(error) { return error }
+  none
+}
+
+test "a fault on or after a long line is reported as with a short one" {
+  fault = each("'open", ")", "\n'''open\n", "\nf(", "\nif a:\n    b\n  c", "\n\n€")
+  short = refusal_of("a, {fault}")
+  expect short is not none and refusal_of("{"a, ".repeat(2000)}{fault}") == short
+}
+
 test "a name with combining marks is one name" { expect shown("नाम1") == "name:नाम1 newline" }
 
 test "so is one that has a digit after a mark" {
