@@ -7,10 +7,14 @@ import re
 import sys
 import tokenize
 import unicodedata
+import warnings
 from collections.abc import Iterable, Iterator
 
 # stet writes this package.
 from stet import Kind, Lexeme, NotPython
+
+# From 3.12 on, tokenize warns of an escape such as \{ in the code that it reads.
+warnings.simplefilter("ignore", SyntaxWarning)
 
 IGNORED = {tokenize.COMMENT, tokenize.NL, tokenize.ENDMARKER}
 LAYOUT = {tokenize.NEWLINE: Kind.newline, tokenize.INDENT: Kind.indent, tokenize.DEDENT: Kind.dedent}
