@@ -140,6 +140,88 @@ fn report_on(sources: [Str], min_tokens: Int) -> Text {
   Stdout.out.utf8() else panic("a report is text")
 }
 
+test "forks that each add a line give a family for each stretch that some of them share" {
+  a = """
+    def report(rows, out):
+        rows = sorted(rows, key=len)
+        assert rows
+        for row in rows:
+            out.write(row + END)
+        if not rows:
+            raise Empty(out.name)
+        out.flush()
+        return len(rows) * 2
+    """
+
+  b = """
+    def report(rows, out):
+        rows = sorted(rows, key=len)
+        for row in rows:
+            out.write(row + END)
+        del row
+        if not rows:
+            raise Empty(out.name)
+        out.flush()
+        return len(rows) * 2
+    """
+
+  c = """
+    def report(rows, out):
+        rows = sorted(rows, key=len)
+        for row in rows:
+            out.write(row + END)
+        if not rows:
+            raise Empty(out.name)
+        out.flush()
+        pass
+        return len(rows) * 2
+    """
+
+  expect report_on([a, b, c], 12) == """
+    Family 1: 2 copies of 31 tokens
+      #1  b.py:1-4
+      #2  c.py:1-4
+
+      Nothing varies.
+
+    Family 2: 2 copies of 29 tokens
+      #1  a.py:4-8
+      #2  c.py:3-7
+
+      Nothing varies.
+
+    Family 3: 2 copies of 23 tokens
+      #1  a.py:6-9
+      #2  b.py:6-9
+
+      Nothing varies.
+
+    Family 4: 3 copies of 18 tokens
+      #1  a.py:1-2
+      #2  b.py:1-2
+      #3  c.py:1-2
+
+      Nothing varies.
+
+    Family 5: 3 copies of 16 tokens
+      #1  a.py:6-8
+      #2  b.py:6-8
+      #3  c.py:5-7
+
+      Nothing varies.
+
+    Family 6: 3 copies of 13 tokens
+      #1  a.py:4-5
+      #2  b.py:3-4
+      #3  c.py:3-4
+
+      Nothing varies.
+
+    6 families of copies in 3 files.
+
+    """
+}
+
 test "a rename that missed an f-string is shown" {
   a = """
     def bill(items):
