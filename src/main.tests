@@ -1066,3 +1066,32 @@ test "a list of places that can't be written is an error" {
   Stdout.write_unbuffered.answer_next(:failed(:full))
   expect run("shop -m 10 --at orders.py:2") == 2 and Log.lines.size == 1
 }
+
+test "a second --at gives no report, even with the same value" {
+  write_five_line_copies()
+  options = each(
+    "--min-tokens 15 --at orders.py:2 --at orders.py:4",
+    "--at=orders.py:4 --min-tokens 15 --at orders.py:4",
+  )
+
+  expect run("{options} src") == 2
+  expect Stdout.out == "" and Log.lines.size == 1 and Log.lines[0].contains("--at")
+}
+
+test "of any other option, the last value counts" {
+  write_five_line_copies()
+  expect run("--min-tokens 500 --at orders.py:4 --min-tokens 15 src") == 0
+  expect Stdout.out == """
+    Place 1: refunds.py:4, same, 21 tokens
+      #1  orders.py:1-5
+      #2  refunds.py:1-5
+
+      line in #1  kind  #1     #2
+      1           name  total  due
+      1           name  items  lines
+      3           name  item   line
+
+    1 place in 2 files.
+
+    """
+}
