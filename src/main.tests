@@ -1095,3 +1095,32 @@ test "of any other option, the last value counts" {
 
     """
 }
+
+table Given   | words: Str         | option: Str {
+  at_top      | "--at orders.py:2" | "--at"
+  at_joined   | "--at=orders.py:4" | "--at"
+  few_tokens  | "-m 10"            | "--min-tokens"
+  many_tokens | "--min-tokens=99"  | "--min-tokens"
+  few_lines   | "--min-lines 2"    | "--min-lines"
+  many_lines  | "--min-lines=9"    | "--min-lines"
+}
+
+type Givens = List<Given> where it.size <= 3
+
+fn command_of(givens: [Given]) -> Text { givens.map(given => given.words).join(" ") }
+
+test "no --at is ever dropped, and a setting's earlier values are" (before: Givens, after: Givens) {
+  givens = before + after
+  asked_count = givens.count(given => given.option == "--at")
+  has_min_lines = givens.any(given => given.option == "--min-lines")
+  command = "{command_of(before)} shop {command_of(after)}"
+  if asked_count > 1 or (asked_count == 1 and has_min_lines) {
+    // This would be named as skipped if the folder were read.
+    Fs.write_file("shop/broken.py", "f(")
+    expect run(command) == 2
+    expect Stdout.out == "" and Log.lines.size == 1 and Log.lines[0].contains("--at")
+  } else {
+    last_values = Map.of(givens, given => (given.option, given)).values()
+    expect printed_by(command) == printed_by("shop {command_of(last_values)}")
+  }
+}
