@@ -14,6 +14,9 @@ import ./tokenizer { NotPython }
 
 type MinTokens = Int where it >= 1, "has to be at least 1"
 
+// This is a list because std/cli would otherwise keep just the last value.
+type At = List<cli.AnyText> where it.size <= 1, "can only be given once"
+
 data MinLines { count: Int }
 
 MinLines is Shown {
@@ -39,8 +42,8 @@ data Options {
   min_tokens: MinTokens = 50,  // report only passages of at least N tokens
   // report only families with a copy of at least N lines of code (1 by default)
   min_lines: MinLines?,
-  at: cli.AnyText?,  // list the places that need the same fix as this line, or as FILE:FROM-TO
-} where min_lines is none or at is none, "--min-lines can't be used with --at"
+  at: At,  // list the places that need the same fix as this line, or as FILE:FROM-TO
+} where min_lines is none or at.is_empty(), "--min-lines can't be used with --at"
 
 Options is cli.Cli {
   folder as "FOLDER",
@@ -75,6 +78,13 @@ fn is_hidden(path: Str) -> Bool { path.starts_with(".") or path.contains("/.") }
 
 fn refuse(refusal: asked.Refusal) -> u8 { io.report(2, "copied-blocks: --at: {refusal.message}") }
 
+// std/cli says that any list can be repeated, which --at can't.
+fn print_help(lines: [LogLine]) -> u8 {
+  help = lines.map(line => "{line}\n").join("").replace(" (can be repeated)", "")
+  io.write_stdout(help) catch e { return io.report(2, "copied-blocks: {e}") }
+  0
+}
+
 fn main() -> u8 {
   // A script that sees 0 or 1 has the whole report, and one that sees 0 has it for every file.
   claim if result != 2 { io.write_stdout returned _ }
@@ -96,7 +106,7 @@ fn main() -> u8 {
     any selection.find_families(searched, min_words) returned checked {
       identical(searched, reported.code) and any cli.read<Options>(_) returned given {
         min_words == given.min_tokens
-          and given.at is none
+          and given.at.is_empty()
           and families == length.long_enough(reported, checked, given.min_lines?.count else 1)[..]
           and (given.min_lines is not none or families == checked[..])
       }
@@ -108,13 +118,16 @@ fn main() -> u8 {
       listed == checked[..]
         and identical(searched, reported.code)
         and any cli.read<Options>(_) returned given {
-          min_words == given.min_tokens and given.at is not none
+          min_words == given.min_tokens and given.at.size == 1
         }
     }
   }
 
-  options = cli.read<Options>("copied-blocks") catch e { return cli.report(e) }
-  range = options.at.map(value => asked.parse(value.text())) catch e { return refuse(e) }
+  options = cli.read<Options>("copied-blocks", prints_help: false) catch e {
+    return if e.reason == :help { print_help(e.help) } else { cli.report(e) }
+  }
+
+  range = options.at.first().map(value => asked.parse(value.text())) catch e { return refuse(e) }
   var found = Corpus.new()
   problems = read_folder(options.folder.path(), edit found) catch e {
     return io.report(2, "copied-blocks: {e}")

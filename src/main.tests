@@ -1078,6 +1078,11 @@ test "a second --at gives no report, even with the same value" {
   expect Stdout.out == "" and Log.lines.size == 1 and Log.lines[0].contains("--at")
 }
 
+test "nor does the help offer one" {
+  help = printed_by(each("--help", "shop -h"))
+  expect help.contains("--at FILE:LINE") and help.contains(", or as FILE:FROM-TO\n")
+}
+
 test "of any other option, the last value counts" {
   write_five_line_copies()
   expect run("--min-tokens 500 --at orders.py:4 --min-tokens 15 src") == 0
