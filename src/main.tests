@@ -428,6 +428,35 @@ test "names that were swapped are both unrenamed" {
     """
 }
 
+test "an unrenamed row has its whole name, though a name row's is cut" {
+  a = """
+    maximum_number_of_retries_per_host = 3
+    print(f"\{maximum_number_of_retries_per_host} \{minimum_number_of_retries_per_host}")
+    minimum_number_of_retries_per_host = 1
+    """
+
+  b = """
+    hi = 3
+    print(f"\{maximum_number_of_retries_per_host} \{minimum_number_of_retries_per_host}")
+    lo = 1
+    """
+
+  expect report_on([a, b], 5) == """
+    Family 1: 2 copies of 10 tokens
+      #1  a.py:1-3
+      #2  b.py:1-3
+
+      line in #1  kind       #1                                  #2
+      1           name       maximum_number_of_retries_per_ho…   hi
+      2           unrenamed  maximum_number_of_retries_per_host  maximum_number_of_retries_per_host
+      2           unrenamed  minimum_number_of_retries_per_host  minimum_number_of_retries_per_host
+      3           name       minimum_number_of_retries_per_ho…   lo
+
+    1 family of copies in 2 files.
+
+    """
+}
+
 test "a file is still searched if Python would refuse or warn of its f-string" {
   source = "x = go(f'{each(`{}`, `{a b}`, `{a!}`, `{a +}`, `{a²}`, `\d{a}`, `{1 is 1}`)}')"
   expect report_on([source, source], 5).starts_with("Family 1: 2 copies of 6 tokens\n")
@@ -1010,6 +1039,36 @@ test "the asked file is spelled as it's printed, and another that's skipped is s
       line in #1  kind       #1     #2
       2           name       total  due
       3           unrenamed  total  total
+
+    1 place in 2 files.
+
+    """
+}
+
+test "a place's unrenamed rows have their whole names too" {
+  a = """
+    reading, writing = limits(host)
+    log(f"\{seconds_to_wait_before_giving_up_on_writing} and \{seconds_to_wait_before_giving_up_on_reading}")
+    """
+
+  b = """
+    seconds_to_wait_before_giving_up_on_reading, seconds_to_wait_before_giving_up_on_writing = limits(host)
+    log(f"\{seconds_to_wait_before_giving_up_on_writing} and \{seconds_to_wait_before_giving_up_on_reading}")
+    """
+
+  Fs.write_file("src/a.py", a)
+  Fs.write_file("src/b.py", b)
+  expect run("--min-tokens 10 --at a.py:1 src") == 0 and Log.lines.is_empty()
+  expect Stdout.out == """
+    Place 1: b.py:1, same, 12 tokens
+      #1  a.py:1-2
+      #2  b.py:1-2
+
+      line in #1  kind       #1                                           #2
+      1           name       reading                                      seconds_to_wait_before_giving_up…
+      1           name       writing                                      seconds_to_wait_before_giving_up…
+      2           unrenamed  seconds_to_wait_before_giving_up_on_writing  seconds_to_wait_before_giving_up_on_writing
+      2           unrenamed  seconds_to_wait_before_giving_up_on_reading  seconds_to_wait_before_giving_up_on_reading
 
     1 place in 2 files.
 
