@@ -212,7 +212,7 @@ fn expected_lines(
     lines.push("line in #{part[0] + 1} kind {part.map(at => "#{at + 1}").join(" ")}")
     for row in rows {
       // How long values are cut is left to cells.tests.
-      is_long = row.values.any(value => value.char_count() > 32)
+      is_long = row.kind != "unrenamed" and row.values.any(value => value.char_count() > 32)
       shown = if is_long { cells.fit(row.values.map(value => value[..])) } else { row.values }
       values = part.map(at => shown[at][..]).join(" ")
       lines.push("{members[part[0]][row.offset].row} {row.kind} {values}")
@@ -281,6 +281,27 @@ test "every renamed name in an f-string leaves a sign, and nothing else does" (
   }
 
   expect_whole_report(sources, inside)
+}
+
+// Names of any length, some of which differ only at their start, and some only at their end.
+type LongNames = List<(u8, u8)> where 1 <= it.size <= 5
+
+test "every unrenamed row shows its whole name in every cell" (shapes: LongNames, more_copies: u8) {
+  names = Set.of(shapes.map(((before, after)) => "{"é".repeat(before)}x{"y".repeat(after)}")).keys()
+  message = "print(f'{names.map(name => "\{{name}}").join(" ")}')"
+  ours = "del {names.join(", ")}\n{message}"
+  theirs = "del {names.map(name => "new_{name}").join(", ")}\n{message}"
+  files = [("a.py", ours[..])] + List.filled(1 + more_copies % 3, ("b.py", theirs[..]))
+
+  for (report, cell_count, table_count) in [
+    (report_on(files, 6), files.size, 1),
+    (places_report(files, 0, 6), 2, files.size - 1),
+  ] {
+    rows = report.lines().filter(line => line.contains("unrenamed"))
+    expected = names.map(name => "2 unrenamed{" {name}".repeat(cell_count)}")
+    expect rows.map(row => row.words().list().join(" "))
+      == List.filled(table_count, expected).join([])
+  }
 }
 
 // What may follow a line's code, up to where the next line starts.
