@@ -119,21 +119,18 @@ fn findings_in(corpus: Corpus, tokens: [Token], found: Family) -> List<Finding> 
   var findings = differences.find_differences(tokens, found, varies).map(difference => Finding {
     offset: difference.offset,
     kind: tokens[found.starts[0] + difference.offset].kind.name,
-    values: values_of(corpus, difference.spellings),
+    values: cells.fit(difference.spellings.map(spelling => corpus.code.texts[spelling][..])),
   })
 
   for missed in unrenamed.find_unrenamed(tokens, corpus.names_in, found, varies) {
-    values = values_of(corpus, List.filled(found.starts.size, missed.spelling))
+    // The name is what to look for in the string, so it's never cut.
+    values = List.filled(found.starts.size, corpus.code.texts[missed.spelling])
     findings.push(Finding { offset: missed.offset, kind: "unrenamed", values })
   }
 
   // The sort is stable, so one string's names stay in their order.
   findings.sort_by_int(finding => finding.offset)
   findings
-}
-
-fn values_of(corpus: Corpus, spellings: [Size]) -> List<Text> {
-  cells.fit(spellings.map(spelling => corpus.code.texts[spelling][..]))
 }
 
 fn label(member: Size) -> Text { "#{member + 1}" }
