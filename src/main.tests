@@ -457,6 +457,61 @@ test "an unrenamed row has its whole name, though a name row's is cut" {
     """
 }
 
+test "nothing varies between the same text, though one file spelled a name otherwise before it" {
+  a = """
+    import \u{b5}
+    \u{3bc} = f(1)
+    print(f"\{\u{3bc}}")
+    """
+
+  b = """
+    \u{3bc} = f(1)
+    print(f"\{\u{3bc}}")
+    """
+
+  expect report_on([a, b], 5) == """
+    Family 1: 2 copies of 10 tokens
+      #1  a.py:2-3
+      #2  b.py:1-2
+
+      Nothing varies.
+
+    1 family of copies in 2 files.
+
+    """
+}
+
+test "a name's spellings are only shown where some member has another name" {
+  a = """
+    \u{b5} = load(file)
+    print(f"\{file} \{\u{3bc}}")
+    """
+
+  b = """
+    \u{3bc} = load(\u{fb01}le)
+    print(f"\{file} \{\u{3bc}}")
+    """
+
+  c = """
+    mean = load(file)
+    print(f"\{file} \{\u{3bc}}")
+    """
+
+  expect report_on([a, b, c], 10) == """
+    Family 1: 3 copies of 10 tokens
+      #1  a.py:1-2
+      #2  b.py:1-2
+      #3  c.py:1-2
+
+      line in #1  kind       #1  #2  #3
+      1           name       \u{b5}   \u{3bc}   mean
+      2           unrenamed  \u{b5}   \u{b5}   \u{b5}
+
+    1 family of copies in 3 files.
+
+    """
+}
+
 test "a file is still searched if Python would refuse or warn of its f-string" {
   source = "x = go(f'{each(`{}`, `{a b}`, `{a!}`, `{a +}`, `{a²}`, `\d{a}`, `{1 is 1}`)}')"
   expect report_on([source, source], 5).starts_with("Family 1: 2 copies of 6 tokens\n")
