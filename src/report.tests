@@ -304,6 +304,40 @@ test "every unrenamed row shows its whole name in every cell" (shapes: LongNames
   }
 }
 
+// Ways to write two names. `normal` is the form by which Python compares them.
+table Spelling | written: Str | normal: Str {
+  micro        | "\u{b5}"     | "\u{3bc}"
+  mu           | "\u{3bc}"    | "\u{3bc}"
+  bold_mu      | "\u{1d6cd}"  | "\u{3bc}"
+  ligature     | "ﬁle"        | "file"
+  letters      | "file"       | "file"
+}
+
+// How a file spells a name before its copy, and then in each of the copy's two statements.
+type Spellings = List<(Spelling, Spelling, Spelling)> where 2 <= it.size <= 4
+
+fn reports_with(spellings: Spellings, spell: fn(Spelling) -> Text) -> Text {
+  sources = spellings.map(
+    ((earlier, first, second)) => "import {spell(earlier)}\n"
+      + "{spell(first)} = 1\nprint({spell(second)}, f'\{\u{3bc}} \{file}')"
+  )
+
+  files = sources.map(source => ("a.py", source[..]))
+  (report_on(files, 3) + places_report(files, 1, 3)).words().list().join(" ")
+}
+
+test "how names are spelled changes no row, but only how its cells are" (spellings: Spellings) {
+  var printed = reports_with(spellings, spelling => spelling.written)
+  for spelling in Spelling.all { printed = printed.replace(spelling.written, spelling.normal) }
+  expect printed == reports_with(spellings, spelling => spelling.normal)
+}
+
+test "but a literal varies if it's spelled another way" {
+  literal = each("'N'", `f'{N}'`)
+  (ours, theirs) = (literal.replace("N", "\u{b5}"), literal.replace("N", "\u{3bc}"))
+  expect report_on([("a.py", "g({ours})\ng({theirs})")], 4).contains("literal  {ours}  {theirs}\n")
+}
+
 // What may follow a line's code, up to where the next line starts.
 table Filler       | source: Str {
   nothing          | "\n"
