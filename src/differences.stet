@@ -1,4 +1,5 @@
-// Works out what varies between the members of a family.
+// Works out what varies between the members of a family. `names` has the names in each spelling, as
+// Tokenizer.names_in gives them.
 import ./code { Token }
 import ./family { Family }
 
@@ -6,9 +7,15 @@ import ./family { Family }
 // the first place in a passage where they're used.
 pub data Difference { offset: Size, spellings: List<Size> }
 
-pub spec fn varies_at(tokens: [Token], family: Family, offset: Int) -> Bool {
+// Literals are compared as they're spelled, and names as Python compares them.
+pub spec fn varies_at(tokens: [Token], names: [List<Text>], family: Family, offset: Int) -> Bool {
   any start in family.starts {
-    tokens[start + offset].spelling != tokens[family.starts[0] + offset].spelling
+    (first, other) = (tokens[family.starts[0] + offset], tokens[start + offset])
+    if first.kind == :name {
+      names[other.spelling] != names[first.spelling]
+    } else {
+      other.spelling != first.spelling
+    }
   }
 }
 
@@ -18,22 +25,31 @@ spec fn is_spelled_at(tokens: [Token], family: Family, offset: Int, spellings: [
   }
 }
 
-pub spec fn marks_what_varies(tokens: [Token], family: Family, varies: [Bool]) -> Bool {
-  varies.size == family.size
-    and every offset in 0..family.size { varies[offset] == varies_at(tokens, family, offset) }
+pub spec fn marks_what_varies(
+  tokens: [Token],
+  names: [List<Text>],
+  family: Family,
+  varies: [Bool],
+) -> Bool {
+  varies.size == family.size and every offset in 0..family.size {
+    varies[offset] == varies_at(tokens, names, family, offset)
+  }
 }
 
 // Says for each offset whether the members differ there. It reads one member after another, which
 // is much quicker than reading across hundreds of them.
-pub fn mark_what_varies(tokens: [Token], family: Family) -> List<Bool> {
+pub fn mark_what_varies(tokens: [Token], names: [List<Text>], family: Family) -> List<Bool> {
   require every start in family.starts { start + family.size <= tokens.size }
-  claim marks_what_varies(tokens, family, result)
+  proved require every token in tokens { token.spelling < names.size }
+  claim marks_what_varies(tokens, names, family, result)
 
   var varies = List.filled(family.size, false)
   for start in family.starts {
-    first = tokens[family.starts[0]..family.starts[0] + family.size]
-    for offset, token in tokens[start..start + family.size] {
-      if token.spelling != first[offset].spelling { varies[offset] = true }
+    firsts = tokens[family.starts[0]..family.starts[0] + family.size]
+    for offset, other in tokens[start..start + family.size] {
+      first = firsts[offset]
+      if other.spelling == first.spelling or varies[offset] { continue }
+      varies[offset] = first.kind != :name or names[other.spelling] != names[first.spelling]
     }
   }
 
@@ -41,13 +57,19 @@ pub fn mark_what_varies(tokens: [Token], family: Family) -> List<Bool> {
 }
 
 // Places that vary in the same way share one Difference. They're in order of first use.
-pub fn find_differences(tokens: [Token], family: Family, varies: [Bool]) -> List<Difference> {
+pub fn find_differences(
+  tokens: [Token],
+  names: [List<Text>],
+  family: Family,
+  varies: [Bool],
+) -> List<Difference> {
   require every start in family.starts { start + family.size <= tokens.size }
-  proved require marks_what_varies(tokens, family, varies)
+  proved require every token in tokens { token.spelling < names.size }
+  proved require marks_what_varies(tokens, names, family, varies)
 
   // Nothing that differs is left out.
   claim every offset in 0..family.size {
-    if varies_at(tokens, family, offset) {
+    if varies_at(tokens, names, family, offset) {
       any found in result { is_spelled_at(tokens, family, offset, found.spellings) }
     }
   }
@@ -55,7 +77,7 @@ pub fn find_differences(tokens: [Token], family: Family, varies: [Bool]) -> List
   // Nothing is made up.
   claim every found in result {
     found.offset < family.size
-      and varies_at(tokens, family, found.offset)
+      and varies_at(tokens, names, family, found.offset)
       and is_spelled_at(tokens, family, found.offset, found.spellings)
   }
 
@@ -69,7 +91,11 @@ pub fn find_differences(tokens: [Token], family: Family, varies: [Bool]) -> List
 
   // Each is at its first use.
   claim every found in result {
-    every offset in 0..found.offset { not is_spelled_at(tokens, family, offset, found.spellings) }
+    every offset in 0..found.offset {
+      if varies_at(tokens, names, family, offset) {
+        not is_spelled_at(tokens, family, offset, found.spellings)
+      }
+    }
   }
 
   var differences = List<Difference>(), seen = Set<List<Size>>()
@@ -80,7 +106,7 @@ pub fn find_differences(tokens: [Token], family: Family, varies: [Bool]) -> List
     }
 
     invariant every at in 0..offset {
-      if varies_at(tokens, family, at) {
+      if varies_at(tokens, names, family, at) {
         any found in differences {
           found.offset <= at and is_spelled_at(tokens, family, at, found.spellings)
         }

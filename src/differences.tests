@@ -1,10 +1,12 @@
 import ./helpers { code_of }
+import ./tokenizer { Tokenizer }
 
 // Takes each file, whole, as a member, and shows each difference as in `2: a b`.
 fn differences_of(files: [Str]) -> List<Text> {
   code = code_of(files)
   whole = Family { starts: code.lines.map(line => line.start), size: code.lines[0].end }
-  find_differences(code.tokens, whole, mark_what_varies(code.tokens, whole)).map(
+  names = Tokenizer.names_in(code.texts)
+  find_differences(code.tokens, names, whole, mark_what_varies(code.tokens, names, whole)).map(
     found => "{found.offset}: {found.spellings.map(spelling => code.texts[spelling]).join(" ")}"
   )
 }

@@ -115,12 +115,13 @@ data Finding { offset: Size, kind: Text, values: List<Text> }
 fn findings_in(corpus: Corpus, tokens: [Token], found: Family) -> List<Finding> {
   proved require every token in tokens { token.spelling < corpus.names_in.size }
 
-  varies = differences.mark_what_varies(tokens, found)
-  var findings = differences.find_differences(tokens, found, varies).map(difference => Finding {
-    offset: difference.offset,
-    kind: tokens[found.starts[0] + difference.offset].kind.name,
-    values: cells.fit(difference.spellings.map(spelling => corpus.code.texts[spelling][..])),
-  })
+  varies = differences.mark_what_varies(tokens, corpus.names_in, found)
+  var findings = differences.find_differences(tokens, corpus.names_in, found, varies)
+    .map(difference => Finding {
+      offset: difference.offset,
+      kind: tokens[found.starts[0] + difference.offset].kind.name,
+      values: cells.fit(difference.spellings.map(spelling => corpus.code.texts[spelling][..])),
+    })
 
   for missed in unrenamed.find_unrenamed(tokens, corpus.names_in, found, varies) {
     // The name is what to look for in the string, so it's never cut.

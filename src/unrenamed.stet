@@ -9,13 +9,18 @@ import ./family { Family }
 pub data Unrenamed { name: Text, offset: Size, spelling: Size }
 
 // Whether the members' names differ at `offset`.
-spec fn is_renamed_at(tokens: [Token], family: Family, offset: Int) -> Bool {
-  tokens[family.starts[0] + offset].kind == :name and varies_at(tokens, family, offset)
+spec fn is_renamed_at(tokens: [Token], names: [List<Text>], family: Family, offset: Int) -> Bool {
+  tokens[family.starts[0] + offset].kind == :name and varies_at(tokens, names, family, offset)
 }
 
-spec fn is_in_name_row(tokens: [Token], family: Family, spelling: Int) -> Bool {
+spec fn is_in_name_row(
+  tokens: [Token],
+  names: [List<Text>],
+  family: Family,
+  spelling: Int,
+) -> Bool {
   any offset in 0..family.size {
-    is_renamed_at(tokens, family, offset)
+    is_renamed_at(tokens, names, family, offset)
       and any start in family.starts { tokens[start + offset].spelling == spelling }
   }
 }
@@ -30,7 +35,7 @@ spec fn is_kept_at(
 ) -> Bool {
   token = tokens[family.starts[0] + offset]
   token.kind == :literal
-    and not varies_at(tokens, family, offset)
+    and not varies_at(tokens, names, family, offset)
     and names[token.spelling].has(name)
 }
 
@@ -44,11 +49,11 @@ pub fn find_unrenamed(
   require family.starts.size > 0
   require every start in family.starts { start + family.size <= tokens.size }
   proved require every token in tokens { token.spelling < names.size }
-  proved require marks_what_varies(tokens, family, varies)
+  proved require marks_what_varies(tokens, names, family, varies)
 
   // No renamed name is left out, or is listed later than a string that keeps it.
   claim every at in 0..family.size {
-    if is_renamed_at(tokens, family, at) {
+    if is_renamed_at(tokens, names, family, at) {
       every start in family.starts {
         every name in names[tokens[start + at].spelling] {
           every offset in 0..family.size {
@@ -65,7 +70,7 @@ pub fn find_unrenamed(
   claim every found in result {
     found.offset < family.size
       and is_kept_at(tokens, names, family, found.offset, found.name)
-      and is_in_name_row(tokens, family, found.spelling)
+      and is_in_name_row(tokens, names, family, found.spelling)
       and names[found.spelling].has(found.name)
   }
 
@@ -124,13 +129,13 @@ fn renamed_names(
   require family.starts.size > 0
   require every start in family.starts { start + family.size <= tokens.size }
   proved require every token in tokens { token.spelling < names.size }
-  proved require marks_what_varies(tokens, family, varies)
+  proved require marks_what_varies(tokens, names, family, varies)
   claim every name, spelling in result {
-    is_in_name_row(tokens, family, spelling) and names[spelling].has(name)
+    is_in_name_row(tokens, names, family, spelling) and names[spelling].has(name)
   }
 
   claim every at in 0..family.size {
-    if is_renamed_at(tokens, family, at) {
+    if is_renamed_at(tokens, names, family, at) {
       every start in family.starts {
         every name in names[tokens[start + at].spelling] { result.has(name) }
       }
