@@ -1,19 +1,18 @@
 # Notes
 
 ## Open questions
-- **Do comments and blank lines count toward `--min-lines`?** Here they don't, even inside a
-  statement's brackets, or adding one could turn a short passage into a copy, against rule 3. So a
-  member that's printed as `a.py:1-6` may be only four lines long.
+None.
 
 ## Rules that must always hold
 1. Within a match, each name corresponds to exactly one name in the other copy, and only names and
    literals differ.
 2. A passage is never matched with text that overlaps it.
-3. Changing comments or blank lines never changes which passages are called copies.
+3. Changing comments or blank lines never changes which passages are called copies. So they don't
+   count toward `--min-lines`, even inside a statement's brackets.
 4. No copy is missed, unless its family has no member of `--min-lines` lines or more. No family is
    printed that a larger one already contains, even if that one is left out as too short.
 5. The table shows everything that differs between the copies, and apart from its `unrenamed` rows,
-   nothing that doesn't.
+   nothing that doesn't. A family whose members all have the same text says `Nothing varies.`
 6. A file that couldn't be searched is never passed over in silence.
 7. If a family renames a name, no well-formed f-string that uses that name goes without a sign in
    the table.
@@ -26,6 +25,7 @@
 12. With any `--min-lines`, each family that's printed is, apart from its number, exactly one that's
     printed without the option, and they come in the same order. Without it, none is left out for
     its length.
+13. Every `unrenamed` row shows its whole name, in every cell.
 
 ## Other rules
 - A passage is whole logical lines, so a long expression that was pasted into two different kinds of
@@ -34,8 +34,9 @@
 - Its length, for `--min-lines`, counts the lines of the file that hold any part of one of those. So
   a line with only a bracket counts, and one with only a backslash doesn't. Every line of a string,
   a docstring or an f-string counts, even if it's empty or looks like a comment.
-- Spellings that Python takes for one name, such as `ﬁle` and `file`, are one name. It's shown as
-  its file first spells it.
+- Spellings that Python takes for one name, such as `ﬁle` and `file`, are one name, even in two
+  files. They give no `name` row by themselves, and so no `unrenamed` row. Where some member has
+  another name, each cell has its name as its own file first spells it.
 - Attributes, built-ins, keyword arguments, and the `match` and `case` of a match statement are names
   like any other.
 - Numbers, strings, `True`, `False` and `None` are literals, and any literal matches any other. The
@@ -81,13 +82,15 @@
   gets no `unrenamed` row. A build with 3.12 or later gives the row.
 - File names that only look alike aren't escaped, such as an `é` that's one character and an `e` with
   a combining accent. A `�` that's really in a name is also printed as it is.
-- A table has at most four copies, and a larger family's goes on below. A value is cut to 32
-  characters, and is marked `(variant N)` if that would make it look like a different value.
+- A table has at most four copies, and a larger family's goes on below. A value in a `name` or
+  `literal` row is cut to 32 characters, and is marked `(variant N)` if that would make it look like
+  a different value.
 - The lines of `--at` follow its last colon, and are plain digits, however many. `./a.py` isn't how
   a location spells `a.py`, so it's a file that wasn't searched.
 - A comment or a blank line inside a statement's brackets asks `--at` for that statement.
 - If `--at` names a file that wasn't searched or a range with no code, everything that was skipped
-  is still named. A malformed value is refused before anything is read.
+  is still named. A malformed value, or a second `--at` even with the same value, is refused before
+  anything is read.
 - The blocks of a place's two passages agree if each line is as many blocks deeper or shallower than
   its passage's first line as the line that it faces is.
 - A line that's compared keeps its depth, even if the line that opens its block is left out. So once

@@ -41,14 +41,15 @@ In a location, each byte of a path that isn't UTF-8, or that's part of a control
 or paragraph separator or a direction mark, is printed as in `caf\xe9.py`. A path's own backslash is
 printed as `\\`.
 
+`--at` can only be given once. If another option is repeated, its last value counts.
+
 It exits with 0 after a full search, whether or not it found copies. If a file or a folder can't be
 read, or a file can't be tokenized, it says so on standard error, reports on the rest and exits with
 1. It exits with 2 for a wrong command line, or if it can't read FOLDER or write the report.
 
 Python's own library (1,788 files, with its tests) takes 20 to 50 seconds, depending on the machine,
-and 220 MB. Two odd shapes take time by the square of their length: a run of statements that are
-each just a literal (20 seconds for 50,000), and with Python 3.11, a string of many megabytes and
-many lines.
+and 220 MB. 400 forks of a 2,630-line module, each with a line added, take 250 MB, and about a
+quarter longer than 400 unedited copies. Limits, below, has the shapes that are slow.
 
 ## Places that need the same fix
 `--at FILE:LINE` or `--at FILE:FROM-TO` lists the copies of some lines instead of families, whether or
@@ -94,7 +95,19 @@ for 30,000.
 
 ## Limits
 - `--at` can miss the unfixed copies once a fix has wrapped old lines in a new block, such as an `if`
-  or a `try`. So ask before making such a fix.
+  or a `try`, has turned one line into two, or has added a last line. So ask before fixing. It can
+  also miss them if the range ends with a lone string.
+- An f-string that varies gets no `unrenamed` row, so a missed rename may lie in the part that's
+  cut.
+- `--min-lines` can hide a long copy that's made of short repeats.
+- Definitions that hold only docstrings aren't found by themselves.
+- A nearly uniform table can give a huge report. So can hundreds of forks that each rename things,
+  or whose code isn't in functions or classes. Such a report can take minutes, and twice its size in
+  memory.
+- Hundreds of versions of a growing table are slow if the shortest comes first (minutes for 800). So
+  are very long runs of definitions with only docstrings (over a minute for 40,000) or of statements
+  that are each just a literal (20 seconds for 50,000), and with Python 3.11, a string of many
+  megabytes and many lines.
 - An attribute and a variable that are spelled alike are one name. So a copy that turns
   `self.name = name` into `self.name = title` isn't found.
 - Hard links are separate files, so two links to one file are reported as copies of each other.
@@ -127,8 +140,9 @@ itself is only tested.
   whole and in the same order. Without the option, it keeps them all. Counting a member's lines is
   only tested.
 - **The `name` and `literal` rows** that are worked out for a table cover every token that varies
-  between the members, and none that doesn't. Each has every member's value. Each way of varying has
-  one row, at its first use, and they're in the order of the code.
+  between the members, and none that doesn't. Literals are compared as they're spelled, and names by
+  the normal forms that Python gives, which are only tested. Each row has every member's value. Each
+  way of varying has one row, at its first use, and they're in the order of the code.
 - **The `unrenamed` rows** that are worked out cover just the names that are in a `name` row, and
   also in an f-string that's the same in every member. Each has one row, at the first such string,
   and they're in the order of those strings. Finding the names inside an f-string, and their order
@@ -156,12 +170,16 @@ itself is only tested.
   includes encodings, names in other scripts, and that damaged code is read to its end or refused.
   The tests use the Python that builds the program, which `PYTHON` chooses. Some of the code only
   runs from 3.12 on, so after changing src/tokenizer.py, run `slow/newer_pythons.py` too. It runs the
-  tests with each such Python on the PATH or in pyenv, and fails if there's none.
+  tests and scripts with each such Python on the PATH or in pyenv, and fails if there's none.
 - Which names are inside an f-string, and that they're kept with the right text. On random f-strings,
   the `unrenamed` rows have to name just what Python's own parser finds.
 - Runs of repeats, and long lines, names and f-strings, take about as long as other code of their
-  size, unless `--at` asks inside a run.
+  size, unless `--at` asks inside a run or Limits says otherwise. A long line has the same tokens as
+  a short one.
+- Forks take little longer than unedited copies. `slow/forks.py`, which the gate doesn't run, tries
+  400 of them and checks their memory too.
 - Reading the command line, choosing the files, reporting a folder that can't be read, and naming
   what's skipped.
 - Printing the locations and tables. On small programs, each line of the report is compared with the
   files' own tokens. A file's name has to read back from its location, so no two are printed alike.
+  An `unrenamed` row has its whole name, and respelling a name changes no row.
