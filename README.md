@@ -102,8 +102,8 @@ for 30,000.
 - `--min-lines` can hide a long copy that's made of short repeats.
 - Definitions that hold only docstrings aren't found by themselves.
 - A nearly uniform table can give a huge report. So can hundreds of forks that each rename things,
-  or whose code isn't in functions or classes. Such a report can take minutes, and twice its size in
-  memory.
+  or whose code isn't in functions or classes. Such a report can take minutes, and two or three
+  times its size in memory.
 - Hundreds of versions of a growing table are slow if the shortest comes first (minutes for 800). So
   are very long runs of definitions with only docstrings (over a minute for 40,000) or of statements
   that are each just a literal (20 seconds for 50,000), and with Python 3.11, a string of many
