@@ -94,6 +94,9 @@ since nearly every repeat is a place with a long pair of its own: 2 seconds for 
 for 30,000.
 
 ## Limits
+- A long expression that was pasted into two different kinds of statement isn't found, since copies
+  are whole logical lines.
+- A symbolic link is passed over with no message, even if it leads to code outside the folder.
 - `--at` can miss the unfixed copies once a fix has wrapped old lines in a new block, such as an `if`
   or a `try`, has turned one line into two, or has added a last line. So ask before fixing. It can
   also miss them if the range ends with a lone string.
@@ -101,9 +104,10 @@ for 30,000.
   cut.
 - `--min-lines` can hide a long copy that's made of short repeats.
 - Definitions that hold only docstrings aren't found by themselves.
-- A nearly uniform table can give a huge report. So can hundreds of forks that each rename things,
-  or whose code isn't in functions or classes. Such a report can take minutes, and two or three
-  times its size in memory.
+- Tables of constants are copies of each other, and are reported even if they swamp the rest. A
+  nearly uniform table can give a huge report. So can hundreds of forks that each rename things, or
+  whose code isn't in functions or classes. Such a report can take minutes, and two or three times
+  its size in memory.
 - Hundreds of versions of a growing table are slow if the shortest comes first (minutes for 800). So
   are very long runs of definitions with only docstrings (over a minute for 40,000) or of statements
   that are each just a literal (20 seconds for 50,000), and with Python 3.11, a string of many
