@@ -1,72 +1,11 @@
+// Which files are searched, and how a run ends.
 import file_details
-import system { FakeDisk, FakeEnv, FakeLog, FakeStdout }
-import ./helpers { Samples, source_of }
+import system
 
-const orders = """
-  def total(items):
-      amount = 0
-      for item in items:
-          amount += item.price * 1.2
-      return amount
-  """
-
-const refunds = """
-  class Refund:
-      def owed(lines):
-          # Pasted from orders.py.
-          due = 0
-
-          for line in lines:
-              due += line.price * 1.1
-          return due
-  """
-
-const expected = """
-  Family 1: 2 copies of 23 tokens
-    #1  orders.py:1-5
-    #2  sales/refunds.py:2-8
-
-    line in #1  kind     #1      #2
-    1           name     total   owed
-    1           name     items   lines
-    2           name     amount  due
-    3           name     item    line
-    4           literal  1.2     1.1
-
-  1 family of copies in 2 files.
-
-  """
-
-fn shop() -> FakeDisk {
-  var disk = FakeDisk.new()
-  disk.write_file("shop/orders.py", orders)
-  disk.write_file("shop/sales/refunds.py", refunds)
-  disk
-}
-
-with Env = FakeEnv.new(),
-  Fs, Disk, FileInfo, FileControl = shop(),
-  Log = FakeLog.new(),
-  Stdout, Console = FakeStdout.new()
-
-fn run(command: Str) -> u8 {
-  Env.arguments = command.words().map(word => "{word}")
-  main()
-}
+with main
 
 test "a renamed copy is found across folders" {
-  expect run("shop --min-tokens 23") == 0 and Stdout.out == expected and Log.lines.is_empty()
-}
-
-test "shorter copies than the minimum aren't reported" {
-  expect run(each("shop", "shop -m 24", "shop -m 9223372036854775807")) == 0
-  expect Stdout.out == "0 families of copies in 2 files.\n"
-}
-
-test "the minimum is 50 tokens unless it's given" {
-  (ending, count) = each(("", "0 families"), (",", "1 family"))
-  Fs.write_file("lists/a.py", "{"1, ".repeat(24)}1{ending}\n".repeat(2))
-  expect run("lists") == 0 and Stdout.out.ends_with("{count} of copies in 1 file.\n")
+  expect run("shop --min-tokens 23") == 0 and Stdout.out == shop_report and Log.lines.is_empty()
 }
 
 test "every Python file is searched, even if it's empty, hidden or under a name with dots" {
@@ -85,12 +24,12 @@ test "other files, hidden folders and links aren't searched" {
   }
 
   file_details.make_symlink("orders.py", "shop/link.py")
-  expect run("shop -m 10") == 0 and Stdout.out == expected
+  expect run("shop -m 10") == 0 and Stdout.out == shop_report
 }
 
 test "a file that isn't Python is named, and the rest are searched" {
   Fs.write_file("shop/broken.py", orders + "\n  x = 1\n")
-  expect run("shop -m 10") == 1 and Stdout.out == expected
+  expect run("shop -m 10") == 1 and Stdout.out == shop_report
   expect Log.lines == [
     `copied-blocks: skipped "broken.py": line 6: unindent does not match any outer indentation level`,
   ]
@@ -100,7 +39,7 @@ test "so is a file or a folder that can't be read" {
   Fs.write_file("shop/private/a.py", orders)
   denied = each("shop/private", "shop/private/a.py")
   file_details.chmod(system.any_path(denied), 0)
-  expect run("shop -m 10") == 1 and Stdout.out == expected
+  expect run("shop -m 10") == 1 and Stdout.out == shop_report
   expect Log.lines.size == 1 and Log.lines[0].contains(denied)
 }
 
@@ -108,15 +47,10 @@ test "everything that's skipped is named, and not just the first" {
   for name in ["a.py", "b/c.py", "d.py", "z.py"] { Fs.write_file("shop/{name}", "f(") }
   file_details.chmod("shop/b", 0)
   file_details.chmod("shop/d.py", 0)
-  expect run("shop -m 10") == 1 and Stdout.out == expected and Log.lines.size == 4
+  expect run("shop -m 10") == 1 and Stdout.out == shop_report and Log.lines.size == 4
   for name in ["a.py", "shop/b", "d.py", "z.py"] {
     expect Log.lines.count(line => line.contains(name)) == 1
   }
-}
-
-test "a wrong command line gives no report" {
-  expect run(each("", "missing", "shop/orders.py", "shop -m 0", "shop -m few")) == 2
-  expect Stdout.out == "" and not Log.lines.is_empty()
 }
 
 test "a report that can't be written is an error, whether or not a file was skipped" {
@@ -129,15 +63,8 @@ test "a report that can't be written is an error, whether or not a file was skip
 test "whatever fails, a status of 0 comes with the full report, and any other with a reason" {
   status = simulate(() => run("shop -m 10"))
   expect (status == 0) == Log.lines.is_empty()
-  if status == 0 { expect Stdout.out == expected }
+  if status == 0 { expect Stdout.out == shop_report }
   if status == 1 { expect Stdout.out.contains(" of copies in ") }
-}
-
-// Searches a.py, b.py and c.py, or as many as there are sources. None of them may be skipped.
-fn report_on(sources: [Str], min_tokens: Int) -> Text {
-  for at, source in sources { Fs.write_file("src/{["a", "b", "c"][at]}.py", "{source}\n") }
-  expect run("--min-tokens {min_tokens} src") == 0 and Log.lines.is_empty()
-  Stdout.out.utf8() else panic("a report is text")
 }
 
 test "forks that each add a line give a family for each stretch that some of them share" {
@@ -564,229 +491,6 @@ test "a file that ends inside an f-string is named, and the rest are searched" {
     """
 }
 
-// These are about --min-lines.
-
-fn write_two_line_copies() {
-  Fs.write_file(
-    "src/boxes.py",
-    """
-      def area(box, pad):
-          return (box.right - box.left + 2 * pad) * (box.bottom - box.top + 2 * pad)
-
-      """,
-  )
-
-  Fs.write_file(
-    "src/tiles.py",
-    """
-      def cover(tile, gap):
-          return (tile.right - tile.left + 4 * gap) * (tile.bottom - tile.top + 4 * gap)
-
-      """,
-  )
-}
-
-fn write_five_line_copies() {
-  Fs.write_file(
-    "src/orders.py",
-    """
-      def total(items):
-          result = 0
-          for item in items:
-              result += item.price
-          return result
-
-      """,
-  )
-
-  Fs.write_file(
-    "src/refunds.py",
-    """
-      def due(lines):
-          result = 0
-          for line in lines:
-              result += line.price
-          return result
-
-      """,
-  )
-}
-
-test "a family that's too short is left out, and the rest are numbered and counted without it" {
-  write_two_line_copies()
-  write_five_line_copies()
-  expect run("--min-tokens 15 --min-lines 5 src") == 0 and Log.lines.is_empty()
-  expect Stdout.out == """
-    Family 1: 2 copies of 21 tokens
-      #1  orders.py:1-5
-      #2  refunds.py:1-5
-
-      line in #1  kind  #1     #2
-      1           name  total  due
-      1           name  items  lines
-      3           name  item   line
-
-    1 family of copies in 4 files.
-
-    """
-}
-
-test "one line too few is too short" {
-  write_two_line_copies()
-  write_five_line_copies()
-  expect run("--min-tokens 15 --min-lines 6 src") == 0 and Log.lines.is_empty()
-  expect Stdout.out == "0 families of copies in 4 files.\n"
-}
-
-test "one long member keeps the whole family" {
-  Fs.write_file("src/a.py", "reply = send(host, port, retries=3)\nassert reply.ok\n")
-  Fs.write_file("src/b.py", "answer = send(\n    host, port,\n    retries=5)\nassert answer.ok\n")
-  Fs.write_file("src/c.py", "got = send(host, port,\n           retries=3)\nassert got.ok\n")
-  expect run("--min-tokens 15 --min-lines 4 src") == 0 and Log.lines.is_empty()
-  expect Stdout.out == """
-    Family 1: 3 copies of 16 tokens
-      #1  a.py:1-2
-      #2  b.py:1-4
-      #3  c.py:1-3
-
-      line in #1  kind     #1     #2      #3
-      1           name     reply  answer  got
-      1           literal  3      5       3
-
-    1 family of copies in 3 files.
-
-    """
-}
-
-test "the lines of a string that ends a member are counted" {
-  write_two_line_copies()
-  query = "query = prefix + \"\"\"select id\nfrom users\nwhere active\"\"\"\n"
-  Fs.write_file("src/a.py", "rows = db.cursor()\n{query}")
-  Fs.write_file("src/b.py", "found = db.cursor()\n{query}")
-  expect run("--min-tokens 10 --min-lines 4 src") == 0 and Log.lines.is_empty()
-  expect Stdout.out == """
-    Family 1: 2 copies of 12 tokens
-      #1  a.py:1-4
-      #2  b.py:1-4
-
-      line in #1  kind  #1    #2
-      1           name  rows  found
-
-    1 family of copies in 4 files.
-
-    """
-}
-
-test "a short part of a long family is left out, even though it has a further copy" {
-  write_five_line_copies()
-  Fs.write_file(
-    "src/stock.py",
-    "import shelf\ncount = 0\nfor box in boxes:\n    count += box.size\nprint(count)\n",
-  )
-  expect run("--min-tokens 12 --min-lines 4 src") == 0 and Log.lines.is_empty()
-  expect Stdout.out == """
-    Family 1: 2 copies of 21 tokens
-      #1  orders.py:1-5
-      #2  refunds.py:1-5
-
-      line in #1  kind  #1     #2
-      1           name  total  due
-      1           name  items  lines
-      3           name  item   line
-
-    1 family of copies in 3 files.
-
-    """
-}
-
-test "a family with enough lines still needs enough tokens" {
-  write_two_line_copies()
-  write_five_line_copies()
-  expect run("--min-tokens 30 --min-lines 2 src") == 0 and Log.lines.is_empty()
-  expect Stdout.out == """
-    Family 1: 2 copies of 36 tokens
-      #1  boxes.py:1-2
-      #2  tiles.py:1-2
-
-      line in #1  kind     #1    #2
-      1           name     area  cover
-      1           name     box   tile
-      1           name     pad   gap
-      2           literal  2     4
-
-    1 family of copies in 4 files.
-
-    """
-}
-
-test "the minimum is one line unless it's given" {
-  Fs.write_file("src/a.py", "f(1)\nf(2)\n")
-  (option, count) =
-    each(("", "1 family"), ("--min-lines 1", "1 family"), ("--min-lines 2", "0 families"))
-  expect run("src -m 4 {option}") == 0 and Stdout.out.ends_with("{count} of copies in 1 file.\n")
-}
-
-test "a comment and a blank line don't make a member long enough" {
-  (min_lines, output) = each((5, expected), (6, "0 families of copies in 2 files.\n"))
-  expect run("shop -m 10 --min-lines {min_lines}") == 0 and Stdout.out == output
-}
-
-test "no minimum of lines is too large" {
-  min_lines = each("+6", "06", "9223372036854775807", "99999999999999999999999")
-  expect run("shop -m 10 --min-lines {min_lines}") == 0
-  expect Stdout.out == "0 families of copies in 2 files.\n"
-}
-
-test "a minimum of lines that isn't a whole number from 1 up gives no report" {
-  write_five_line_copies()
-  value = each("0", "-1", "-99999999999999999999999", "2.5", "1e3", "1_0", "+", "++1", "few", "٣")
-  expect run(each("--min-lines {value} src", "src --min-lines=", "src --min-lines")) == 2
-  expect Stdout.out == "" and Log.lines.size == 1 and Log.lines[0].contains("--min-lines")
-}
-
-test "nor does any minimum of lines together with --at" {
-  write_five_line_copies()
-  expect run("--min-tokens 15 --min-lines {each(1, 5)} --at orders.py:4 src") == 2
-  expect Log.lines == ["copied-blocks: --min-lines can't be used with --at (see --help)"]
-  expect Stdout.out == ""
-}
-
-fn printed_by(command: Str) -> Text {
-  earlier = Stdout.out.size
-  expect run(command) == 0
-  Stdout.out[earlier..].utf8() else panic("a report is text")
-}
-
-// The most lines that any location in `printed` runs over.
-fn longest_location(printed: Str) -> Int {
-  ranges = printed.words().filter(word => word.contains(".py:")).map(word => asked.parse(word))
-  ranges.map(range => range.to - range.from + 1).max() else panic("a family has locations")
-}
-
-// These programs have no comments or blank lines, so a member's location gives its length.
-test "any minimum of lines gives the full report, less the families that are too short" (
-  first: Samples,
-  pasted: Samples,
-  last: Samples,
-) {
-  wrapped = source_of(pasted + last).replace("(", "(\n").replace("'x'", "'''x\ny'''")
-  Fs.write_file("src/a.py", source_of(first + pasted))
-  Fs.write_file("src/b.py", wrapped)
-  (listing, _) = ("\n" + printed_by("src -m 5")).trim_end().cut_last('\n')
-  families = listing.split_text("\nFamily ").list()
-  for min_lines in [1, 2, 3, 5, 9] {
-    kept = families[1..].filter(found => longest_location(found) >= min_lines)
-    var output = ""
-    for at, found in kept {
-      (_, some(unnumbered)) = found.cut(':') else panic("a family has a heading")
-      output.add("Family {at + 1}:{unnumbered}\n")
-    }
-
-    output.add("{kept.size.with_noun("family", "families")} of copies in 2 files.\n")
-    expect printed_by("src -m 5 --min-lines {min_lines}") == output
-  }
-}
-
 // The rest of this file is about --at.
 
 const order_total = """
@@ -1179,67 +883,4 @@ test "the asked file's name may start with a dash, and hold a colon" {
 test "a list of places that can't be written is an error" {
   Stdout.write_unbuffered.answer_next(:failed(:full))
   expect run("shop -m 10 --at orders.py:2") == 2 and Log.lines.size == 1
-}
-
-test "a second --at gives no report, even with the same value" {
-  write_five_line_copies()
-  options = each(
-    "--min-tokens 15 --at orders.py:2 --at orders.py:4",
-    "--at=orders.py:4 --min-tokens 15 --at orders.py:4",
-  )
-
-  expect run("{options} src") == 2
-  expect Stdout.out == "" and Log.lines.size == 1 and Log.lines[0].contains("--at")
-}
-
-test "nor does the help offer one" {
-  help = printed_by(each("--help", "shop -h"))
-  expect help.contains("--at FILE:LINE") and help.contains(", or as FILE:FROM-TO\n")
-}
-
-test "of any other option, the last value counts" {
-  write_five_line_copies()
-  expect run("--min-tokens 500 --at orders.py:4 --min-tokens 15 src") == 0
-  expect Stdout.out == """
-    Place 1: refunds.py:4, same, 21 tokens
-      #1  orders.py:1-5
-      #2  refunds.py:1-5
-
-      line in #1  kind  #1     #2
-      1           name  total  due
-      1           name  items  lines
-      3           name  item   line
-
-    1 place in 2 files.
-
-    """
-}
-
-table Given   | words: Str         | option: Str {
-  at_top      | "--at orders.py:2" | "--at"
-  at_joined   | "--at=orders.py:4" | "--at"
-  few_tokens  | "-m 10"            | "--min-tokens"
-  many_tokens | "--min-tokens=99"  | "--min-tokens"
-  few_lines   | "--min-lines 2"    | "--min-lines"
-  many_lines  | "--min-lines=9"    | "--min-lines"
-}
-
-type Givens = List<Given> where it.size <= 3
-
-fn command_of(givens: [Given]) -> Text { givens.map(given => given.words).join(" ") }
-
-test "no --at is ever dropped, and a setting's earlier values are" (before: Givens, after: Givens) {
-  givens = before + after
-  asked_count = givens.count(given => given.option == "--at")
-  has_min_lines = givens.any(given => given.option == "--min-lines")
-  command = "{command_of(before)} shop {command_of(after)}"
-  if asked_count > 1 or (asked_count == 1 and has_min_lines) {
-    // This would be named as skipped if the folder were read.
-    Fs.write_file("shop/broken.py", "f(")
-    expect run(command) == 2
-    expect Stdout.out == "" and Log.lines.size == 1 and Log.lines[0].contains("--at")
-  } else {
-    last_values = Map.of(givens, given => (given.option, given)).values()
-    expect printed_by(command) == printed_by("shop {command_of(last_values)}")
-  }
 }
