@@ -1,9 +1,16 @@
 import ./code { Code }
+import ./corpus { Corpus }
 import ./tokenizer { Tokenizer }
 
 pub fn code_of(files: [Str]) -> Code {
   var result = Code.new()
   for source in files { result.add_file(Tokenizer.read(source)) }
+  result
+}
+
+pub fn corpus_of(files: [(Str, Str)]) -> Corpus {
+  var result = Corpus.new()
+  for (name, source) in files { result.add(name, source) }
   result
 }
 

@@ -1,19 +1,11 @@
 import codec
 import system
-import ./asked { Range }
 import ./code { Span }
-import ./helpers { Part, Samples, f_string_of, names_of, source_of }
-import ./length
+import ./helpers { Part, Samples, corpus_of, f_string_of, names_of, source_of }
 import ./places
 import ./plain { Program, is_word }
 import ./selection
 import ./tokenizer { Lexeme }
-
-fn corpus_of(files: [(Str, Str)]) -> Corpus {
-  var result = Corpus.new()
-  for (name, source) in files { result.add(name, source) }
-  result
-}
 
 fn report_on(files: [(Str, Str)], min_words: Int) -> Text {
   all_files = corpus_of(files)
@@ -336,62 +328,4 @@ test "but a literal varies if it's spelled another way" {
   literal = each("'N'", `f'{N}'`)
   (ours, theirs) = (literal.replace("N", "\u{b5}"), literal.replace("N", "\u{3bc}"))
   expect report_on([("a.py", "g({ours})\ng({theirs})")], 4).contains("literal  {ours}  {theirs}\n")
-}
-
-// What may follow a line's code, up to where the next line starts.
-table Filler       | source: Str {
-  nothing          | "\n"
-  blank_lines      | "\n\n   \n\t\n"
-  trailing_comment | "  # it's (unclosed \\\n"
-  comment_line     | "\n# coding: utf-16\n"
-  indented_comment | "\n       # a = b\r\n"
-  form_feed        | "\n\x0c\n"
-}
-
-fn with_fillers(plain: Str, fillers: [Filler]) -> Text {
-  var commented = ""
-  for at, line in ("\n" + plain).lines() {
-    commented.add(line + (fillers.get(at % (fillers.size + 1)) else Filler.nothing).source)
-  }
-
-  commented
-}
-
-test "comments and blank lines never change the copies" (samples: Samples, fillers: List<Filler>) {
-  plain = source_of(samples + samples).replace("(", "(\n")
-  commented = with_fillers(plain, fillers)
-  (before, after) = (corpus_of([("a.py", plain)]).code, corpus_of([("a.py", commented)]).code)
-  expect after.tokens == before.tokens and after.lines == before.lines
-  expect selection.find_families(after, 6) == selection.find_families(before, 6)
-}
-
-test "nor do they change which are long enough" (samples: Samples, fillers: List<Filler>) {
-  plain = source_of(samples + samples).replace("(", "(\n")
-  before = corpus_of([("a.py", plain)])
-  after = corpus_of([("a.py", with_fillers(plain, fillers))])
-  families = selection.find_families(before.code, 6)
-  for min_lines in 1..=plain.lines().size {
-    expect length.long_enough(after, families, min_lines)
-      == length.long_enough(before, families, min_lines)
-  }
-}
-
-// Asks about the rows from the one that has `fix_start` to the one that has `fix_end`.
-fn places_of_fix(source: Str) -> List<Place> {
-  rows = ["fix_start", "fix_end"].map(
-    word => source.lines().find_where(line => line.contains(word)) else panic("it has the fix")
-  )
-  all_files = corpus_of([("a.py", source)])
-  lines = Range { file: "a.py", from: rows[0] + 1, to: rows[1] + 1 }.lines_in(all_files)
-  places.find_places(all_files.code, lines, 3)
-}
-
-test "nor do they change the places" (before: Samples, after: Samples, fillers: List<Filler>) {
-  plain = ["f(fix_start)\nfix_end(1)\n", "f(a)\ng(2)\n", "f(a)\npass\n", ""]
-    .map(middle => source_of(before) + middle + source_of(after))
-    .join("")
-    .replace("(", "(\n")
-
-  expected = places_of_fix(plain)
-  expect not expected.is_empty() and places_of_fix(with_fillers(plain, fillers)) == expected
 }

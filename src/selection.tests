@@ -1,4 +1,5 @@
 import ./helpers { Sample, Samples, code_of, source_of }
+import ./main { report_on }
 import ./plain { Class, Program }
 
 fn chosen(files: [Str], min_words: Int) -> List<Group> { chosen_in(code_of(files), min_words) }
@@ -75,6 +76,88 @@ test "a match that starts at different places in the repeats isn't a shift of th
   (a, b) = ("f(1)\n", "del x, y\n")
   expect chosen([[a, b, b, a, b, b, b, a].join("")], 12)
     == [Group { firsts: [0, 3], count: 3 }, Group { firsts: [1, 5], count: 3 }]
+}
+
+test "forks that each add a line give a family for each stretch that some of them share" with main {
+  a = """
+    def report(rows, out):
+        rows = sorted(rows, key=len)
+        assert rows
+        for row in rows:
+            out.write(row + END)
+        if not rows:
+            raise Empty(out.name)
+        out.flush()
+        return len(rows) * 2
+    """
+
+  b = """
+    def report(rows, out):
+        rows = sorted(rows, key=len)
+        for row in rows:
+            out.write(row + END)
+        del row
+        if not rows:
+            raise Empty(out.name)
+        out.flush()
+        return len(rows) * 2
+    """
+
+  c = """
+    def report(rows, out):
+        rows = sorted(rows, key=len)
+        for row in rows:
+            out.write(row + END)
+        if not rows:
+            raise Empty(out.name)
+        out.flush()
+        pass
+        return len(rows) * 2
+    """
+
+  expect report_on([a, b, c], 12) == """
+    Family 1: 2 copies of 31 tokens
+      #1  b.py:1-4
+      #2  c.py:1-4
+
+      Nothing varies.
+
+    Family 2: 2 copies of 29 tokens
+      #1  a.py:4-8
+      #2  c.py:3-7
+
+      Nothing varies.
+
+    Family 3: 2 copies of 23 tokens
+      #1  a.py:6-9
+      #2  b.py:6-9
+
+      Nothing varies.
+
+    Family 4: 3 copies of 18 tokens
+      #1  a.py:1-2
+      #2  b.py:1-2
+      #3  c.py:1-2
+
+      Nothing varies.
+
+    Family 5: 3 copies of 16 tokens
+      #1  a.py:6-8
+      #2  b.py:6-8
+      #3  c.py:5-7
+
+      Nothing varies.
+
+    Family 6: 3 copies of 13 tokens
+      #1  a.py:4-5
+      #2  b.py:3-4
+      #3  c.py:3-4
+
+      Nothing varies.
+
+    6 families of copies in 3 files.
+
+    """
 }
 
 // The rest of this file compares the families with a search that tries every passage.
