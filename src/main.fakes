@@ -60,11 +60,12 @@ pub fn printed_by(command: Str) -> Text {
   Stdout.out[earlier..].utf8() else panic("a report is text")
 }
 
-// Searches a.py, b.py and c.py, or as many as there are sources. None of them may be skipped.
-pub fn report_on(sources: [Str], min_tokens: Int) -> Text {
-  for at, source in sources { Fs.write_file("src/{["a", "b", "c"][at]}.py", "{source}\n") }
-  expect run("--min-tokens {min_tokens} src") == 0 and Log.lines.is_empty()
-  Stdout.out.utf8() else panic("a report is text")
+// Searches a.py, b.py and so on, one for each source. None of them may be skipped.
+pub fn report_on(sources: [Str], min_tokens: Int, options: Str = "") -> Text {
+  for at, source in sources { Fs.write_file("src/{Char(u8('a' + at))}.py", "{source}\n") }
+  report = printed_by("--min-tokens {min_tokens} {options} src")
+  expect Log.lines.is_empty()
+  report
 }
 
 pub fn write_five_line_copies() {
