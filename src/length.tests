@@ -176,6 +176,36 @@ test "a comment and a blank line don't make a member long enough" {
   expect run("shop -m 10 --min-lines {min_lines}") == 0 and Stdout.out == output
 }
 
+test "nor do those inside its brackets" {
+  write_five_line_copies()
+  a = """
+    reply = send(
+        # The usual host.
+
+        host, port, retries=3)
+
+    # It has to work.
+    assert reply.ok
+
+    """
+
+  Fs.write_file("src/a.py", a)
+  Fs.write_file("src/b.py", "got = send(host, port, retries=5)\nassert got.ok\n")
+  expect printed_by("--min-tokens 15 --min-lines 4 src") == """
+    Family 1: 2 copies of 21 tokens
+      #1  orders.py:1-5
+      #2  refunds.py:1-5
+
+      line in #1  kind  #1     #2
+      1           name  total  due
+      1           name  items  lines
+      3           name  item   line
+
+    1 family of copies in 4 files.
+
+    """
+}
+
 // The most lines that any location in `printed` runs over.
 fn longest_location(printed: Str) -> Int {
   ranges = printed.words().filter(word => word.contains(".py:")).map(word => asked.parse(word))

@@ -27,6 +27,37 @@ test "other files, hidden folders and links aren't searched" {
   expect run("shop -m 10") == 0 and Stdout.out == shop_report
 }
 
+test "only the files that were searched are counted" {
+  source = """
+    def total(items):
+        result = 0
+        for item in items:
+            result += item.price
+        return result
+
+    """
+
+  for name in [
+    ".old.py", "shop/orders.py", ".venv/orders.py", "shop/.cache/orders.py", "shop/orders.py.bak",
+  ] {
+    Fs.write_file("src/{name}", source)
+  }
+
+  Fs.write_file("src/shop/__init__.py", "")
+  Fs.write_file("src/notes.txt", "f(\n")
+  expect run("-m 15 src") == 0 and Log.lines.is_empty()
+  expect Stdout.out == """
+    Family 1: 2 copies of 21 tokens
+      #1  .old.py:1-5
+      #2  shop/orders.py:1-5
+
+      Nothing varies.
+
+    1 family of copies in 3 files.
+
+    """
+}
+
 test "a file that isn't Python is named, and the rest are searched" {
   Fs.write_file("shop/broken.py", orders + "\n  x = 1\n")
   expect run("shop -m 10") == 1 and Stdout.out == shop_report

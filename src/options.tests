@@ -3,6 +3,18 @@ import ./main { printed_by, run, write_five_line_copies }
 
 with main
 
+test "the help gives each option and its default" {
+  expect printed_by("--help") == """
+    usage: copied-blocks [options] FOLDER
+    Finds passages of Python code that were pasted and lightly renamed.
+      -m, --min-tokens N  report only passages of at least N tokens (50 by default)
+      --min-lines N       report only families with a copy of at least N lines of code (1 by default)
+      --at FILE:LINE      list the places that need the same fix as this line, or as FILE:FROM-TO
+      -h, --help
+
+    """
+}
+
 test "a wrong command line gives no report" {
   expect run(each("", "missing", "shop/orders.py", "shop -m 0", "shop -m few")) == 2
   expect Stdout.out == "" and not Log.lines.is_empty()
@@ -19,6 +31,11 @@ test "the minimum is 50 tokens unless it's given" {
   expect run("lists") == 0 and Stdout.out.ends_with("{count} of copies in 1 file.\n")
 }
 
+test "a minimum of tokens that's too large for an Int gives no report" {
+  expect run("--min-tokens 99999999999999999999999 shop") == 2
+  expect Stdout.out == "" and Log.lines.size == 1 and Log.lines[0].contains("--min-tokens")
+}
+
 test "the minimum is one line unless it's given" {
   Fs.write_file("src/a.py", "f(1)\nf(2)\n")
   (option, count) =
@@ -27,7 +44,8 @@ test "the minimum is one line unless it's given" {
 }
 
 test "no minimum of lines is too large" {
-  min_lines = each("+6", "06", "9223372036854775807", "99999999999999999999999")
+  min_lines =
+    each("+6", "06", "9223372036854775807", "99999999999999999999999", "+99999999999999999999999")
   expect run("shop -m 10 --min-lines {min_lines}") == 0
   expect Stdout.out == "0 families of copies in 2 files.\n"
 }

@@ -51,6 +51,51 @@ test "a large family's table comes in parts" {
     """)
 }
 
+test "each part has every row, at the lines of its own first member" {
+  a = "reply = send(host, 80)\nassert reply.ok\nlog(reply, 'web')"
+  e = "import mail\n\nanswer = send(host, 25)\nassert answer.ok\nlog(answer, 'mail')"
+  expect report_on([a, a, a.replace("80", "443"), a, e], 15) == """
+    Family 1: 5 copies of 18 tokens
+      #1  a.py:1-3
+      #2  b.py:1-3
+      #3  c.py:1-3
+      #4  d.py:1-3
+      #5  e.py:3-5
+
+      line in #1  kind     #1     #2     #3     #4
+      1           name     reply  reply  reply  reply
+      1           literal  80     80     443    80
+      3           literal  'web'  'web'  'web'  'web'
+
+      line in #5  kind     #5
+      3           name     answer
+      3           literal  25
+      5           literal  'mail'
+
+    1 family of copies in 5 files.
+
+    """
+}
+
+test "a value is cut to fit its cell, and marked if it then looks like another" {
+  a = "page = fetch(\"home\")\nshow(page, \"x\")"
+  b = "page = fetch(\"https://example.org/reports/monthly/sales\")\nshow(page, \"\"\"x\ny\"\"\")"
+  c = "page = fetch(\"https://example.org/reports/monthly/stock\")\nshow(page, \"x\")"
+  expect report_on([a, b, c], 12) == """
+    Family 1: 3 copies of 12 tokens
+      #1  a.py:1-2
+      #2  b.py:1-3
+      #3  c.py:1-2
+
+      line in #1  kind     #1      #2                                 #3
+      1           literal  "home"  "https://example.org/reports/mon…  "https://example.org/reports/mon… (variant 2)
+      2           literal  "x"     \"\"\"x↵y\"\"\"                          "x"
+
+    1 family of copies in 3 files.
+
+    """
+}
+
 test "a copy's lines run to the end of a string that closes it" {
   report = report_on(["x = '''a\nb'''\ny = 'c'"], 3)
   expect report.contains("#1  a.py:1-2\n") and report.contains("#2  a.py:3-3\n")

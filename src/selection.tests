@@ -1,5 +1,5 @@
 import ./helpers { Sample, Samples, code_of, source_of }
-import ./main { report_on }
+import ./main { printed_by, report_on }
 import ./plain { Class, Program }
 
 fn chosen(files: [Str], min_words: Int) -> List<Group> { chosen_in(code_of(files), min_words) }
@@ -156,6 +156,26 @@ test "forks that each add a line give a family for each stretch that some of the
       Nothing varies.
 
     6 families of copies in 3 files.
+
+    """
+}
+
+test "a table of constants is reported in bundles, without the line that's left over" with main {
+  codes = "OK = 200\nMOVED = 301\nDENIED = 403\nLOST = 404\nGONE = 410\nBUSY = 429\nDOWN = 503\n"
+  Fs.write_file("src/codes.py", codes)
+  expect printed_by("--min-tokens 5 src") == """
+    Family 1: 3 copies of 6 tokens
+      #1  codes.py:1-2
+      #2  codes.py:3-4
+      #3  codes.py:5-6
+
+      line in #1  kind     #1     #2      #3
+      1           name     OK     DENIED  GONE
+      1           literal  200    403     410
+      2           name     MOVED  LOST    BUSY
+      2           literal  301    404     429
+
+    1 family of copies in 1 file.
 
     """
 }
