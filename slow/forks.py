@@ -9,11 +9,13 @@ import os
 import random
 import re
 import subprocess
-import tempfile
-import time
+import sys
 from pathlib import Path
 
 PROJECT = Path(__file__).resolve().parent.parent
+sys.path.insert(0, str(PROJECT / "test"))
+from program import search
+
 COPY_COUNT = 400
 MAX_MEGABYTES = 1000
 HUGE_REPORT_MEGABYTES = 500
@@ -21,21 +23,8 @@ SIMPLE_STATEMENT = re.compile(r" +(return |[\w.]+ = ).*\n")
 
 if "PROGRAM" not in os.environ:
     subprocess.run(["stet", "build"], cwd=PROJECT, check=True)
-program = os.environ.get("PROGRAM", PROJECT / "tmp/main")
+    os.environ["PROGRAM"] = str(PROJECT / "tmp/main")
 rng = random.Random(1)
-
-
-def search(sources):
-    """Gives the seconds and the megabytes that it takes, and the megabytes of its report."""
-    with tempfile.TemporaryDirectory() as folder, tempfile.TemporaryFile() as report:
-        for number, source in enumerate(sources):
-            Path(folder, f"{number}.py").write_text(source)
-
-        started = time.monotonic()
-        run = subprocess.Popen([program, folder], stdout=report)
-        _, status, usage = os.wait4(run.pid, 0)
-        assert status == 0, status
-        return time.monotonic() - started, usage.ru_maxrss // 1024, os.fstat(report.fileno()).st_size // 2**20
 
 
 def edited(lines, edits):
@@ -57,10 +46,11 @@ def any_edit(lines):
 
 def check(module, forks):
     lines = Path(module.__file__).read_text().splitlines(keepends=True)
-    usual_seconds, _, _ = search(["".join(lines)] * COPY_COUNT)
+    usual_seconds = search(["".join(lines)] * COPY_COUNT, keeps_report=False).seconds
     print(f"{module.__name__}, unedited: {usual_seconds:.0f} s")
     for fork in forks:
-        seconds, megabytes, printed = search(fork(lines) for _ in range(COPY_COUNT))
+        run = search((fork(lines) for _ in range(COPY_COUNT)), keeps_report=False)
+        seconds, megabytes, printed = run.seconds, run.megabytes, run.report_megabytes
         print(f"{module.__name__}, {fork.__name__}: {seconds:.0f} s and {megabytes} MB, for a report of {printed} MB")
         if printed < HUGE_REPORT_MEGABYTES:
             yield seconds <= 2 * usual_seconds and megabytes < MAX_MEGABYTES

@@ -1,11 +1,10 @@
 #!/usr/bin/env python3
 """Checks that the unrenamed rows of random f-strings have just the names that Python's parser finds."""
 import ast
-import os
 import random
-import subprocess
 import warnings
-from pathlib import Path
+
+from program import search
 
 rng = random.Random(1)
 warnings.simplefilter("ignore")
@@ -33,17 +32,19 @@ while len(lines) < 5000:
     lines.append((rng.choices("+-*/%&|^<>", k=len(NAMES)), literal))
     row += 1 + literal.count("\n")
 
-os.mkdir("code")
-for file, suffix in [("a.py", ""), ("b.py", "_new")]:
-    with open(f"code/{file}", "w", encoding="utf-8") as source:
-        for operators, literal in lines:
-            print(*(f"{name}{suffix} {operator}" for name, operator in zip(NAMES, operators)), literal, file=source)
 
-    lines.reverse()  # This keeps each line a family of its own.
+def source_of(lines, suffix):
+    return "".join(
+        "".join(f"{name}{suffix} {operator} " for name, operator in zip(NAMES, operators)) + literal + "\n"
+        for operators, literal in lines
+    )
 
-run = subprocess.run([os.environ["PROGRAM"], "-m", "20", "code"], capture_output=True, encoding="utf-8")
-assert run.returncode == 0 and not run.stderr, run.stderr
-rows = [line.split() for line in run.stdout.splitlines()]
+
+# The reversal keeps each line a family of its own.
+sources = [source_of(lines, ""), source_of(reversed(lines), "_new")]
+run = search(sources, ["-m", "20"])
+assert not run.errors, run.errors
+rows = [line.split() for line in run.report.splitlines()]
 found = {(int(row[0]), row[2]) for row in rows if row[1:2] == ["unrenamed"]}
-source = Path("code/a.py").read_text("utf-8").splitlines()
+source = sources[0].splitlines()
 assert found == expected, [(name, source[row - 1]) for row, name in sorted(found ^ expected)[:5]]

@@ -3,10 +3,9 @@
 
 slow/forks.py does so for real modules at full size, and checks their memory too.
 """
-import os
 import random
-import subprocess
-import time
+
+from program import search
 
 rng = random.Random(1)
 COPY_COUNT = 160
@@ -14,17 +13,6 @@ COPY_COUNT = 160
 
 def statement():
     return "v0 = " + "".join(f"v{rng.randrange(30)} {rng.choice('+-*/%&|^<>')} " for _ in range(15)) + "1\n"
-
-
-def seconds_for(folder, sources):
-    os.mkdir(folder)
-    for number, source in enumerate(sources):
-        with open(f"{folder}/{number}.py", "w") as file:
-            file.write(source)
-
-    started = time.monotonic()
-    subprocess.run([os.environ["PROGRAM"], folder], stdout=subprocess.DEVNULL, check=True)
-    return time.monotonic() - started
 
 
 def fork_of(lines):
@@ -35,6 +23,6 @@ def fork_of(lines):
 
 
 lines = [statement() for _ in range(200)]
-usual = seconds_for("copies", ["".join(lines)] * COPY_COUNT)
-forked = seconds_for("forks", [fork_of(lines) for _ in range(COPY_COUNT)])
+usual = search(["".join(lines)] * COPY_COUNT).seconds
+forked = search([fork_of(lines) for _ in range(COPY_COUNT)]).seconds
 assert forked < 2.5 * usual, f"the forks took {forked:.0f} s, and unedited copies {usual:.0f} s"

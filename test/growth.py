@@ -3,24 +3,13 @@
 
 Each shape is timed against ordinary code of the same size, so a slow machine makes no difference.
 """
-import os
 import random
-import subprocess
-import tempfile
 import time
+
+from program import search
 
 rng = random.Random(1)
 LINE_COUNT = 60_000
-
-
-def search(sources, options=(), timeout=None):
-    with tempfile.TemporaryDirectory(dir=".") as folder:
-        for number, source in enumerate(sources):
-            with open(f"{folder}/{number}.py", "w") as file:
-                file.write(source)
-
-        command = [os.environ["PROGRAM"], *options, folder]
-        return subprocess.run(command, capture_output=True, text=True, timeout=timeout)
 
 
 def statement():
@@ -28,17 +17,17 @@ def statement():
 
 
 started = time.monotonic()
-assert search(["".join(statement() for _ in range(LINE_COUNT))]).returncode == 0
+search(["".join(statement() for _ in range(LINE_COUNT))])
 limit = 5 * (time.monotonic() - started)
 
 
 def check(shape, sources, status, ending, options=()):
     try:
-        run = search(sources, options, limit)
-    except subprocess.TimeoutExpired:
+        run = search(sources, options, status=status, timeout=limit)
+    except TimeoutError:
         raise SystemExit(f"{shape}: took over five times as long as ordinary code")
 
-    assert run.returncode == status and run.stdout.endswith(ending), (shape, run.stdout[-99:], run.stderr)
+    assert run.report.endswith(ending), (shape, run.report[-99:], run.errors)
 
 
 check("an unclosed string", ['x = "' + '\\"a\\", ' * LINE_COUNT], 1, "0 families of copies in 0 files.\n")

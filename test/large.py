@@ -2,7 +2,8 @@
 """Runs the built program on inputs that would take a pairwise search far too long."""
 import os
 import random
-import subprocess
+
+from program import search_folder, write_folder
 
 rng = random.Random(1)
 
@@ -17,12 +18,8 @@ def passage(line_count):
 
 
 def check(folder, sources, expected):
-    os.makedirs(folder, exist_ok=True)
-    for number, source in enumerate(sources):
-        with open(f"{folder}/{number}.py", "w") as file:
-            file.write(source)
-
-    output = subprocess.run([os.environ["PROGRAM"], folder], stdout=subprocess.PIPE, check=True, text=True).stdout
+    write_folder(folder, sources)
+    output = search_folder(folder).report
     headings = [line for line in output.splitlines() if line.startswith("Family")]
     assert headings == [f"Family 1: {expected}"], (folder, headings[:5])
     return [line.split() for line in output.splitlines()]
@@ -30,8 +27,7 @@ def check(folder, sources, expected):
 
 def check_places(folder, at, count, ending):
     """Every place's heading has to have this ending."""
-    command = [os.environ["PROGRAM"], "--at", at, folder]
-    output = subprocess.run(command, stdout=subprocess.PIPE, check=True, text=True).stdout
+    output = search_folder(folder, ["--at", at]).report
     headings = [line for line in output.splitlines() if line.startswith("Place")]
     assert len(headings) == count and all(line.endswith(ending) for line in headings), (at, len(headings), headings[:5])
 
@@ -39,8 +35,7 @@ def check_places(folder, at, count, ending):
 def check_longest(folder, line_count):
     """The folder's one family has to be kept at this --min-lines, and left out at the next."""
     for min_lines, beginning in [(line_count, "Family 1: "), (line_count + 1, "0 families ")]:
-        command = [os.environ["PROGRAM"], "--min-lines", str(min_lines), folder]
-        output = subprocess.run(command, stdout=subprocess.PIPE, check=True, text=True).stdout
+        output = search_folder(folder, ["--min-lines", str(min_lines)]).report
         assert output.startswith(beginning), (folder, min_lines, output[:99])
 
 

@@ -3,31 +3,24 @@
 
 It's Python's tokenize that can be slow at this, so slow/newer_pythons.py runs it with other versions.
 """
-import os
 import random
-import subprocess
-import tempfile
-import time
+
+from program import search
 
 rng = random.Random(1)
 
 
-def search(source, timeout=None):
-    with tempfile.TemporaryDirectory(dir=".") as folder:
-        with open(f"{folder}/data.py", "w", encoding="utf-8") as file:
-            file.write(source)
-
-        started = time.monotonic()
-        run = subprocess.run([os.environ["PROGRAM"], folder], capture_output=True, text=True, timeout=timeout)
-        assert run.returncode == 0 and run.stdout == "0 families of copies in 1 file.\n", run
-        return time.monotonic() - started
+def seconds_for(source, timeout=None):
+    run = search([source], timeout=timeout)
+    assert run.report == "0 families of copies in 1 file.\n", run
+    return run.seconds
 
 
 def check(shape, items):
-    limit = 5 * search("DATA = [" + "\n".join(items) + "]\n")
+    limit = 5 * seconds_for("DATA = [" + "\n".join(items) + "]\n")
     try:
-        search("DATA = [" + "".join(items) + "]\n", limit)
-    except subprocess.TimeoutExpired:
+        seconds_for("DATA = [" + "".join(items) + "]\n", limit)
+    except TimeoutError:
         raise SystemExit(f"{shape}: took over five times as long on one line")
 
 
