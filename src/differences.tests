@@ -1,3 +1,4 @@
+import ./family { Family }
 import ./helpers { code_of }
 import ./main { report_on }
 import ./tokenizer { Tokenizer }
@@ -8,8 +9,8 @@ with main
 fn differences_of(files: [Str]) -> List<Text> {
   code = code_of(files)
   whole = Family { starts: code.lines.map(line => line.start), size: code.lines[0].end }
-  names = Tokenizer.names_in(code.texts)
-  find_differences(code.tokens, names, whole, mark_what_varies(code.tokens, names, whole)).map(
+  names_in = Tokenizer.names_in(code.texts)
+  find_differences(Comparison.new(whole, code.tokens, names_in)).map(
     found => "{found.offset}: {found.spellings.map(spelling => code.texts[spelling]).join(" ")}"
   )
 }

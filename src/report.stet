@@ -2,7 +2,7 @@
 import system
 import unicode
 import ./cells
-import ./code { Token }
+import ./comparison { Comparison }
 import ./corpus { Corpus }
 import ./differences
 import ./family { Family }
@@ -25,7 +25,8 @@ pub fn describe(corpus: Corpus, families: [Family]) -> Text {
       "Family {at + 1}: {found.starts.size} copies of {words.with_noun("token", "tokens")}\n"
     )
     text.add(locations(corpus, found.starts.map(start => (start, Size(start + found.size)))))
-    text.add(variations(corpus, corpus.code.tokens, found, token => corpus.row_of(token)))
+    compared = Comparison.new(found, corpus.code.tokens, corpus.names_in)
+    text.add(variations(corpus, compared, token => corpus.row_of(token)))
   }
 
   count = families.size.with_noun("family", "families")
@@ -39,7 +40,7 @@ pub fn describe_places(corpus: Corpus, places: [Place]) -> Text {
     location = "{escaped_path(corpus.file_of(start))}:{corpus.row_of(start)}"
     size = found.words.with_noun("token", "tokens")
     text.add("Place {at + 1}: {location}, {found.kind.name}, {size}\n")
-    if at < places_in_full { text.add(comparison(corpus, found)) }
+    if at < places_in_full { text.add(passages_of(corpus, found)) }
   }
 
   if places.size > places_in_full { text.add("\n") }
@@ -48,12 +49,13 @@ pub fn describe_places(corpus: Corpus, places: [Place]) -> Text {
 }
 
 // What's compared of a place's two passages is laid end to end, where it makes a family of two.
-fn comparison(corpus: Corpus, found: Place) -> Text {
+fn passages_of(corpus: Corpus, found: Place) -> Text {
   Place { ours, theirs, .. } = found
   tokens = ours.compared(corpus.code.tokens) + theirs.compared(corpus.code.tokens)
   both = Family { starts: [0, tokens.size / 2], size: tokens.size / 2 }
+  compared = Comparison.new(both, tokens, corpus.names_in)
   locations(corpus, [(ours.start, ours.end), (theirs.start, theirs.end)])
-    + variations(corpus, tokens, both, offset => corpus.row_of(ours.position_of(offset)))
+    + variations(corpus, compared, offset => corpus.row_of(ours.position_of(offset)))
 }
 
 // Each passage is given by its first token, and the one just past its end.
@@ -83,21 +85,19 @@ pub fn escaped_path(path: Str) -> Text {
   text
 }
 
-// The family's members are in `tokens`. `row_of` is only asked about the first member of each
-// table.
-fn variations(corpus: Corpus, tokens: [Token], found: Family, row_of: fn(Size) -> Size) -> Text {
-  proved require every token in tokens { token.spelling < corpus.names_in.size }
-
-  findings = findings_in(corpus, tokens, found)
+// `row_of` is only asked about the first member of each table.
+fn variations(corpus: Corpus, compared: Comparison, row_of: fn(Size) -> Size) -> Text {
+  findings = findings_in(corpus, compared)
   if findings.is_empty() { return "  Nothing varies.\n\n" }
 
+  starts = compared.starts
   var text = ""
-  for from in 0..found.starts.size by copies_per_table {
-    to = min(from + copies_per_table, found.starts.size)
+  for from in 0..starts.size by copies_per_table {
+    to = min(from + copies_per_table, starts.size)
     var rows: List<List<Text>> = [["line in {label(from)}", "kind"]]
     for member in from..to { rows[0].push(label(member)) }
     for finding in findings {
-      token = found.starts[from] + finding.offset
+      token = starts[from] + finding.offset
       var row: List<Text> = ["{row_of(token)}", finding.kind]
       row.extend(finding.values[from..to])
       rows.push(row)
@@ -112,20 +112,16 @@ fn variations(corpus: Corpus, tokens: [Token], found: Family, row_of: fn(Size) -
 // One row of a family's table, with a value for each member.
 data Finding { offset: Size, kind: Text, values: List<Text> }
 
-fn findings_in(corpus: Corpus, tokens: [Token], found: Family) -> List<Finding> {
-  proved require every token in tokens { token.spelling < corpus.names_in.size }
+fn findings_in(corpus: Corpus, compared: Comparison) -> List<Finding> {
+  var findings = differences.find_differences(compared).map(difference => Finding {
+    offset: difference.offset,
+    kind: compared.first_at(difference.offset).kind.name,
+    values: cells.fit(difference.spellings.map(spelling => corpus.code.texts[spelling][..])),
+  })
 
-  varies = differences.mark_what_varies(tokens, corpus.names_in, found)
-  var findings = differences.find_differences(tokens, corpus.names_in, found, varies)
-    .map(difference => Finding {
-      offset: difference.offset,
-      kind: tokens[found.starts[0] + difference.offset].kind.name,
-      values: cells.fit(difference.spellings.map(spelling => corpus.code.texts[spelling][..])),
-    })
-
-  for missed in unrenamed.find_unrenamed(tokens, corpus.names_in, found, varies) {
+  for missed in unrenamed.find_unrenamed(compared) {
     // The name is what to look for in the string, so it's never cut.
-    values = List.filled(found.starts.size, corpus.code.texts[missed.spelling])
+    values = List.filled(compared.starts.size, corpus.code.texts[missed.spelling])
     findings.push(Finding { offset: missed.offset, kind: "unrenamed", values })
   }
 
