@@ -3,8 +3,8 @@ import ./code { Span }
 import ./corpus { Corpus }
 import ./report
 
-// The rows `from..=to` of a file, which is spelled as locations print it.
-pub data Range { file: Text, from: Int, to: Int }
+// The rows `from..=to` of a file, whose path is spelled as locations print it.
+pub data Range { path: Text, from: Int, to: Int }
 
 pub table Refusal | message: LogLine {
   malformed       | "expected FILE:LINE or FILE:FROM-TO"
@@ -15,14 +15,14 @@ pub table Refusal | message: LogLine {
 }
 
 pub fn parse(value: Str) -> Range {
-  (file, some(rows)) = value.cut_last(':') else fail Refusal.malformed
-  if file.is_empty() { fail Refusal.malformed }
+  (path, some(rows)) = value.cut_last(':') else fail Refusal.malformed
+  if path.is_empty() { fail Refusal.malformed }
 
   (first, last) = rows.cut('-')
   (from, to) = (parse_row(first), parse_row(last else first))
   if from < 1 { fail Refusal.under_one }
   if from > to { fail Refusal.backward }
-  Range { file, from, to }
+  Range { path, from, to }
 }
 
 fn parse_row(digits: Str) -> Int {
@@ -34,7 +34,7 @@ fn parse_row(digits: Str) -> Int {
 
 // The logical lines that lie wholly or partly in the range.
 pub fn Range.lines_in(self, corpus: Corpus) -> Span {
-  file = corpus.names.find_where(name => report.escaped_path(name) == @file)
+  file = corpus.paths.find_where(path => report.escaped_path(path) == @path)
     else fail Refusal.not_searched
 
   whole = corpus.code.lines_of(file)

@@ -1,6 +1,6 @@
 test "a value has one line or a range, after its last colon" {
-  expect parse("a.py:7") == Range { file: "a.py", from: 7, to: 7 }
-  expect parse("a:1-2/b-c.py:07-12") == Range { file: "a:1-2/b-c.py", from: 7, to: 12 }
+  expect parse("a.py:7") == Range { path: "a.py", from: 7, to: 7 }
+  expect parse("a:1-2/b-c.py:07-12") == Range { path: "a:1-2/b-c.py", from: 7, to: 12 }
 }
 
 test "anything else is malformed" {

@@ -50,7 +50,7 @@ fn places_of_fix(source: Str) -> List<Place> {
     word => source.lines().find_where(line => line.contains(word)) else panic("it has the fix")
   )
   all_files = corpus_of([("a.py", source)])
-  lines = Range { file: "a.py", from: rows[0] + 1, to: rows[1] + 1 }.lines_in(all_files)
+  lines = Range { path: "a.py", from: rows[0] + 1, to: rows[1] + 1 }.lines_in(all_files)
   places.find_places(all_files.code, lines, 3)
 }
 

@@ -6,15 +6,15 @@ pub type Corpus {
   pub readonly code: Code = Code.new(),
   pub readonly names_in: List<List<Text>> = [],  // by spelling
   rows: List<Size> = [],                         // by token
-  pub readonly names: List<Text> = [],           // by file
+  pub readonly paths: List<Text> = [],           // by file
 }
-  claim @rows.size == @code.tokens.size and @names.size == @code.file_starts.size
+  claim @rows.size == @code.tokens.size and @paths.size == @code.file_starts.size
   claim @names_in.size == @code.texts.size
 
 pub fn Corpus.new() -> Corpus { Corpus {} }
 
 // Adds every token of `source`. If it can't be tokenized, this fails and adds nothing.
-pub fn Corpus.add(edit self, name: Str, source: [u8]) {
+pub fn Corpus.add(edit self, path: Str, source: [u8]) {
   claim if fails { identical(self, old self) }
   claim if succeeds {
     any Tokenizer.read(given) returned lexemes {
@@ -23,14 +23,14 @@ pub fn Corpus.add(edit self, name: Str, source: [u8]) {
   }
 
   lexemes = Tokenizer.read(source)
-  @names.push(name)
+  @paths.push(path)
   @rows.append(lexemes.map(lexeme => lexeme.row))
   @code.add_file(lexemes)
   @names_in.append(Tokenizer.names_in(@code.texts[@names_in.size..]))
 }
 
-pub fn Corpus.file_count(self) -> Size { @names.size }
+pub fn Corpus.file_count(self) -> Size { @paths.size }
 
-pub fn Corpus.file_of(self, token: Size) -> Str { @names[@code.file_of(token)] }
+pub fn Corpus.path_of(self, token: Size) -> Str { @paths[@code.file_of(token)] }
 
 pub fn Corpus.row_of(self, token: Size) -> Size { @rows[token] }

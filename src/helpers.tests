@@ -10,7 +10,7 @@ pub fn code_of(files: [Str]) -> Code {
 
 pub fn corpus_of(files: [(Str, Str)]) -> Corpus {
   var result = Corpus.new()
-  for (name, source) in files { result.add(name, source) }
+  for (path, source) in files { result.add(path, source) }
   result
 }
 

@@ -37,7 +37,7 @@ pub fn describe_places(corpus: Corpus, places: [Place]) -> Text {
   var text = ""
   for at, found in places {
     start = corpus.code.lines[found.line].start
-    location = "{escaped_path(corpus.file_of(start))}:{corpus.row_of(start)}"
+    location = "{escaped_path(corpus.path_of(start))}:{corpus.row_of(start)}"
     size = found.words.with_noun("token", "tokens")
     text.add("Place {at + 1}: {location}, {found.kind.name}, {size}\n")
     if at < places_in_full { text.add(passages_of(corpus, found)) }
@@ -62,8 +62,8 @@ fn passages_of(corpus: Corpus, found: Place) -> Text {
 fn locations(corpus: Corpus, passages: [(Size, Size)]) -> Text {
   var rows = List<List<Text>>()
   for member, (start, end) in passages {
-    file = escaped_path(corpus.file_of(start))
-    rows.push([label(member), "{file}:{corpus.row_of(start)}-{corpus.row_of(end - 1)}"])
+    path = escaped_path(corpus.path_of(start))
+    rows.push([label(member), "{path}:{corpus.row_of(start)}-{corpus.row_of(end - 1)}"])
   }
 
   indented_table(rows) + "\n"
