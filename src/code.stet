@@ -5,13 +5,15 @@ import ./tokenizer { Kind, Lexeme }
 // `spelling` numbers the token's text.
 pub data Token { kind: Kind, spelling: Size }
 
+pub fn count_words(tokens: [Token]) -> Size { tokens.count(token => token.kind.is_word()) }
+
 // A logical line. The indents and dedents between two lines belong to neither, so a passage can
 // match a copy that was pasted at another depth.
 pub data Line {
   start: Size,         // its first token
   end: Size,           // just past its newline
   words_before: Size,  // how many words the lines before it have
-  words: Size,         // how many tokens it has, apart from its newline
+  words: Size,         // how many it has, which is all of its tokens but the newline
   depth: Int,          // how many blocks it's in
   can_end: Bool,       // whether a passage may end with it
   limit: Size,         // the first line that a passage which starts here can't include
@@ -108,7 +110,7 @@ pub fn Code.lines_of(self, file: Size) -> Span {
   }
 }
 
-// Counts the names, literals, keywords and operators in `count` lines from `first` on.
+// Counts the words in `count` lines from `first` on.
 pub fn Code.words_in(self, first: Size, count: Size) -> Int {
   require count > 0
 
@@ -137,13 +139,11 @@ type Statement { start: Size, depth: Int, words: [Lexeme] } where words.size > 0
 fn split_lines(lexemes: [Lexeme]) -> List<Statement> {
   var statements = List<Statement>(), start = 0, depth = 0
   for at, lexeme in lexemes {
-    match lexeme.kind {
-      :name | :literal | :syntax => continue
-      :indent => depth += 1
-      :dedent => depth -= 1
-      :newline => if start < at {
-        statements.push(Statement { start, depth, words: lexemes[start..at] })
-      }
+    if lexeme.kind.is_word() { continue }
+    if lexeme.kind == :indent { depth += 1 }
+    if lexeme.kind == :dedent { depth -= 1 }
+    if lexeme.kind == :newline and start < at {
+      statements.push(Statement { start, depth, words: lexemes[start..at] })
     }
 
     start = at + 1

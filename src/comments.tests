@@ -47,7 +47,7 @@ test "nor do they change which are long enough" (samples: Samples, fillers: List
 // Asks about the rows from the one that has `fix_start` to the one that has `fix_end`.
 fn places_of_fix(source: Str) -> List<Place> {
   rows = ["fix_start", "fix_end"].map(
-    word => source.lines().find_where(line => line.contains(word)) else panic("it has the fix")
+    marker => source.lines().find_where(line => line.contains(marker)) else panic("it has the fix")
   )
   all_files = corpus_of([("a.py", source)])
   lines = Range { path: "a.py", from: rows[0] + 1, to: rows[1] + 1 }.lines_in(all_files)

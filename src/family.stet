@@ -1,6 +1,6 @@
 // What it means for passages to be copies, and a proved test of it. The search only proposes
 // families, and nothing is reported that hasn't passed this test.
-import ./code { Code, Token }
+import ./code { Code, Token, count_words }
 
 // Passages of `size` tokens, by their first tokens.
 pub data Family { starts: List<Size>, size: Size }
@@ -61,8 +61,7 @@ pub fn Family.can_be_reported(self, code: Code, min_words: Int) -> Bool {
     if end > code.tokens.size or code.file_of(start) != code.file_of(end - 1) { return false }
   }
 
-  first = code.tokens[@starts[0]..@starts[0] + @size]
-  first.count(token => token.kind is :name | :literal | :syntax) >= min_words
+  count_words(code.tokens[@starts[0]..@starts[0] + @size]) >= min_words
 }
 
 pub fn Family.passes_check(self, tokens: [Token]) -> Bool {

@@ -40,7 +40,7 @@ pub fn source_of(samples: [Sample]) -> Text { samples.map(sample => sample.sourc
 // Each kind of thing that an f-string can hold, with the names that Python finds there. Any run of
 // them makes a well-formed one between `f"""` and `"""`.
 pub table Part  | source: Str                    | names: Str {
-  words         | "a #b's"                       | ""
+  plain_text    | "a #b's"                       | ""
   doubled       | `{{a}}`                        | ""
   character     | `\N{dagger}`                   | ""
   backslashes   | `\\N{dagger}\"`                | "dagger"

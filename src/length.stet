@@ -29,7 +29,7 @@ fn length_of(corpus: Corpus, start: Size, size: Size) -> Int {
   var length = 1, last_row: Int = corpus.row_of(start)
   for at in start..start + size {
     token = corpus.code.tokens[at]
-    if token.kind is not :name | :literal | :syntax { continue }
+    if not token.kind.is_word() { continue }
     if corpus.row_of(at) > last_row { length += 1 }
 
     // A string may run over several lines. The tokenizer writes each of their ends as "\n".

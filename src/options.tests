@@ -98,7 +98,7 @@ test "of any other option, the last value counts" {
     """
 }
 
-table Given   | words: Str         | option: Str {
+table Given   | arguments: Str     | option: Str {
   at_top      | "--at orders.py:2" | "--at"
   at_joined   | "--at=orders.py:4" | "--at"
   few_tokens  | "-m 10"            | "--min-tokens"
@@ -109,7 +109,7 @@ table Given   | words: Str         | option: Str {
 
 type Givens = List<Given> where it.size <= 3
 
-fn command_of(givens: [Given]) -> Text { givens.map(given => given.words).join(" ") }
+fn command_of(givens: [Given]) -> Text { givens.map(given => given.arguments).join(" ") }
 
 test "no --at is ever dropped, and a setting's earlier values are" (before: Givens, after: Givens) {
   givens = before + after

@@ -2,6 +2,7 @@
 import system
 import unicode
 import ./cells
+import ./code { count_words }
 import ./comparison { Comparison }
 import ./corpus { Corpus }
 import ./differences
@@ -18,9 +19,7 @@ const places_in_full = 10
 pub fn describe(corpus: Corpus, families: [Family]) -> Text {
   var text = ""
   for at, found in families {
-    words = corpus.code.tokens[found.starts[0]..].first_items(found.size)
-      .count(token => token.kind is :name | :literal | :syntax)
-
+    words = count_words(corpus.code.tokens[found.starts[0]..].first_items(found.size))
     text.add(
       "Family {at + 1}: {found.starts.size} copies of {words.with_noun("token", "tokens")}\n"
     )

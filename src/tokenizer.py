@@ -18,7 +18,7 @@ warnings.simplefilter("ignore", SyntaxWarning)
 
 IGNORED = {tokenize.COMMENT, tokenize.NL, tokenize.ENDMARKER}
 LAYOUT = {tokenize.NEWLINE: Kind.newline, tokenize.INDENT: Kind.indent, tokenize.DEDENT: Kind.dedent}
-WORDS = dict.fromkeys(keyword.kwlist, Kind.syntax) | dict.fromkeys(["True", "False", "None"], Kind.literal)
+KEYWORDS = dict.fromkeys(keyword.kwlist, Kind.syntax) | dict.fromkeys(["True", "False", "None"], Kind.literal)
 BRACKETS = dict.fromkeys("([{", 1) | dict.fromkeys(")]}", -1)
 STRING_STARTS = {n for n, name in tokenize.tok_name.items() if name.endswith("STRING_START")}
 STRING_ENDS = {n for n, name in tokenize.tok_name.items() if name.endswith("STRING_END")}
@@ -29,7 +29,7 @@ PIECE_CHARS = 1000
 # Where a line can be continued on another, whether that's between two tokens or inside a string.
 CUT = re.compile("|".join([
     r"(?<=[,;)\]])",
-    r"(?<!\\)(?<!\d\.)\b(?=[A-Za-z_])",  # before a word, but not in \N or 1.e5
+    r"(?<!\\)(?<!\d\.)\b(?=[A-Za-z_])",  # before an identifier, but not in \N or 1.e5
     r"(?<![\\.])(?<![eE][+-])\b(?=\d)",  # before a number, but not in 1.5 or 1e-5
 ]))
 F_STRING = re.compile(r"""(?i:fr?|rf)['"]""")
@@ -38,7 +38,7 @@ CHARACTER_NAME = re.compile(r"(?:\{[\w -]*\})?")  # as in \N{EM DASH}
 CODE_MARK = re.compile("|".join([
     r"(?P<prefix>(?i:[bf]r?|r[bf]?|u)?)(?P<quote>'{3}|\"{3}|['\"])",
     tokenize.Number,
-    r"(?P<word>[\w\x80-\U0010ffff]+)",
+    r"(?P<identifier>[\w\x80-\U0010ffff]+)",
     r"![rsa]|#.*|[][(){}:]",
 ]))
 
@@ -102,8 +102,8 @@ def lexeme(token: tokenize.TokenInfo, lines: list[str], names: dict[str, str]) -
         return Lexeme(LAYOUT[token.type], "", row)
 
     text = text_of(token, lines)
-    if token.type == tokenize.NAME and text in WORDS:
-        return Lexeme(WORDS[text], text, row)
+    if token.type == tokenize.NAME and text in KEYWORDS:
+        return Lexeme(KEYWORDS[text], text, row)
     if token.type == tokenize.NAME and text.isidentifier():
         return Lexeme(Kind.name_, names.setdefault(normal_form(text), text), row)
     if token.type == tokenize.OP:
@@ -206,20 +206,20 @@ def text_of(token: tokenize.TokenInfo, lines: list[str]) -> str:
 
 
 def names_in(texts: list[str]) -> list[list[str]]:
-    return [[normal_form(word) for word in words_in(text) if word not in WORDS] for text in texts]
+    return [[normal_form(name) for name in identifiers_in(text) if name not in KEYWORDS] for text in texts]
 
 
 def normal_form(name: str) -> str:
     return unicodedata.normalize("NFKC", name)
 
 
-def words_in(text: str) -> Iterable[str]:
+def identifiers_in(text: str) -> Iterable[str]:
     if text.isidentifier():
         return [text]
-    return words_in_braces(text) if F_STRING.match(text) else []
+    return identifiers_in_braces(text) if F_STRING.match(text) else []
 
 
-def words_in_braces(literal: str) -> Iterator[str]:
+def identifiers_in_braces(literal: str) -> Iterator[str]:
     """Finds the names and keywords of the code in an f-string, in one pass that can't fail.
 
     tokenize 3.11 doesn't look inside one. ast does, but it prints warnings, gives up on a long
@@ -238,7 +238,7 @@ def words_in_braces(literal: str) -> Iterator[str]:
 
         mark, at = found[0], found.end()
         if not is_text:
-            if found["word"]:
+            if found["identifier"]:
                 yield mark
             elif found["quote"]:
                 stack.append(("string", found["prefix"].lower(), found["quote"]))

@@ -9,6 +9,10 @@ pub type Kind =
   | indent
   | dedent
 
+// A word is a name, a literal, a keyword or an operator. The report and --min-tokens call these
+// tokens, since a user doesn't see the others, which only give the layout.
+pub fn Kind.is_word(self) -> Bool { self is :name | :literal | :syntax }
+
 // The text of a newline, an indent or a dedent is empty. `row` is the line of the file that the
 // token starts on.
 pub data Lexeme { kind: Kind, text: Text, row: Size }

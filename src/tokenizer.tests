@@ -4,13 +4,13 @@ import ./helpers { Part, Samples, f_string_of, names_of, source_of }
 
 // Shows the tokens on one line, as in `name:x = literal:1 newline`.
 fn shown(source: [u8]) -> Text {
-  words = Tokenizer.read(source).map(lexeme => match lexeme.kind {
+  tokens = Tokenizer.read(source).map(lexeme => match lexeme.kind {
     :syntax => "{lexeme.text}"
     :name | :literal => "{lexeme.kind.name}:{lexeme.text}"
     :newline | :indent | :dedent => "{lexeme.kind.name}{lexeme.text}"
   })
 
-  words.join(" ")
+  tokens.join(" ")
 }
 
 test "names, literals and syntax are told apart" {
@@ -19,8 +19,8 @@ test "names, literals and syntax are told apart" {
 }
 
 test "every form of constant is a literal" {
-  word = each("True", "False", "None", "7", "0x1F", "1e3", "2j", "'a'", `b"a"`, "r'''a'''")
-  expect shown(word) == "literal:{word} newline"
+  text = each("True", "False", "None", "7", "0x1F", "1e3", "2j", "'a'", `b"a"`, "r'''a'''")
+  expect shown(text) == "literal:{text} newline"
 }
 
 const keywords = """
@@ -29,12 +29,12 @@ const keywords = """
   """
 
 test "every other keyword is syntax, and so is an operator" {
-  for word in "{keywords} + ** // -> := ... @".words() { expect shown(word) == "{word} newline" }
+  for text in "{keywords} + ** // -> := ... @".words() { expect shown(text) == "{text} newline" }
 }
 
-test "built-ins and words that are only sometimes keywords are names" {
-  word = each("print", "self", "true", "NONE", "match", "case", "type", "_")
-  expect shown(word) == "name:{word} newline"
+test "built-ins and names that are only sometimes keywords are names" {
+  text = each("print", "self", "true", "NONE", "match", "case", "type", "_")
+  expect shown(text) == "name:{text} newline"
 }
 
 test "an empty file has no tokens" { expect shown(each("", "\n\n", "# note")) == "" }

@@ -26,7 +26,7 @@ def check(shape, items):
 
 check("numbers", [f"{n}, " for n in range(100_000, 350_000)])
 
-# Each kind of item by itself, and then a mix. Some have no blanks, some no commas and some no words.
+# Each kind of item by itself, and then a mix. Some have no blanks, some no commas and some no letters.
 ITEMS = ["1.5e-7,", "a+", "1e+5*", "a.b.", "e-", "[],", "()", "'','',", "'a, #b' ", "'a'", "f'{a}',", "{'é':名},", "not "]
 for item in ITEMS:
     check(item, [item] * (150_000 // len(item)))
