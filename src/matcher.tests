@@ -1,4 +1,5 @@
 import random
+import ./checker { Checker }
 import ./family { Family }
 import ./helpers { Samples, code_of, source_of }
 
@@ -45,7 +46,8 @@ test "it agrees with the proved check" (samples: Samples) {
           size: code.tokens_in(a, count),
         }
 
-        expect family.passes_check(code.tokens) == (count <= common)
+        var checker = Checker.new(code)
+        expect checker.passes(family, 0) == (count <= common)
         expect (matcher.pattern(a, 0, count) == matcher.pattern(b, 0, count)) == (count <= common)
       }
     }

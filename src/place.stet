@@ -1,7 +1,8 @@
 // A place that needs the same fix as the asked lines, and a proved test of the two passages that
 // show it. As with a family, nothing is listed that hasn't passed this test.
 import ./code { Token, count_words }
-import ./family { Family, are_copies }
+import ./copies { check_copies }
+import ./family { are_copies }
 
 // What the other passage has where the asked lines are: a copy of them, other lines, or nothing.
 pub type Kind = same | changed | missing
@@ -44,9 +45,10 @@ pub fn Place.passes_check(self, tokens: [Token], min_words: Int) -> Bool {
 
   (ours, theirs) = (@ours.compared(tokens), @theirs.compared(tokens))
   ours.size == theirs.size
+    and ours.size > 0
     and @words == count_words(ours)
     and @words >= min_words
-    and Family { starts: [0, ours.size], size: ours.size }.passes_check(ours + theirs)
+    and check_copies(ours + theirs, 0, ours.size, ours.size)
 }
 
 pub fn Passage.compared(self, tokens: [Token]) -> List<Token> {

@@ -1,6 +1,7 @@
 // Chooses which of the search's groups are reported as families.
+import ./checker { Checker }
 import ./code { Code }
-import ./family { Checker, Family, is_reportable, is_sound }
+import ./family { Family, is_reportable, is_sound }
 import ./holders { Holders }
 import ./search { Group }
 
@@ -9,17 +10,15 @@ pub fn find_families(code: Code, min_words: Int) -> List<Family> {
   claim every each_family in result { is_sound(code.tokens, each_family) }
   claim every each_family in result { is_reportable(code, each_family, min_words) }
 
-  var families = List<Family>(), checker = Checker.new(code.tokens)
+  var families = List<Family>(), checker = Checker.new(code)
   for group in without_redundant(code, search.find_groups(code, min_words)) {
     found = Family {
       starts: group.firsts.map(first => code.lines[first].start),
       size: code.tokens_in(group.firsts[0], group.count),
     }
 
-    if not checker.passes(found) { panic("the search proposed passages that aren't copies") }
-
-    if not found.can_be_reported(code, min_words) {
-      panic("the search proposed a passage that's too short, or that's in two files")
+    if not checker.passes(found, min_words) {
+      panic("the search proposed passages that aren't copies, are too short or are in two files")
     }
 
     families.push(found)
