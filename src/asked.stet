@@ -1,7 +1,7 @@
 // Reads the value of --at, and finds the logical lines that it asks about.
 import ./code { Span }
 import ./corpus { Corpus }
-import ./report
+import ./escapes { escaped_path }
 
 // The rows `from..=to` of a file, whose path is spelled as locations print it.
 pub data Range { path: Text, from: Int, to: Int }
@@ -34,8 +34,7 @@ fn parse_row(digits: Str) -> Int {
 
 // The logical lines that lie wholly or partly in the range.
 pub fn Range.lines_in(self, corpus: Corpus) -> Span {
-  file = corpus.paths.find_where(path => report.escaped_path(path) == @path)
-    else fail Refusal.not_searched
+  file = corpus.paths.find_where(path => escaped_path(path) == @path) else fail Refusal.not_searched
 
   whole = corpus.code.lines_of(file)
   lines = corpus.code.lines[whole.from..whole.to]

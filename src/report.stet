@@ -1,11 +1,11 @@
 // Lays out the families, or the places, for a person to read.
-import system
 import unicode
 import ./cells
 import ./code { count_words }
 import ./comparison { Comparison }
 import ./corpus { Corpus }
 import ./differences
+import ./escapes { escaped_path }
 import ./family { Family }
 import ./place { Place }
 import ./unrenamed
@@ -66,22 +66,6 @@ fn locations(corpus: Corpus, passages: [(Size, Size)]) -> Text {
   }
 
   indented_table(rows) + "\n"
-}
-
-// Makes a path safe to print. Its own backslashes are doubled, so no two paths come out the same.
-pub fn escaped_path(path: Str) -> Text {
-  var text = ""
-  for char in path.chars {
-    if char == '\\' {
-      text.add(`\\`)
-    } else if char.is_unsafe_to_print() {
-      for byte in system.raw_name_bytes("{char}") { text.add("\\x{byte.hex(2)}") }
-    } else {
-      text.push_char(char)
-    }
-  }
-
-  text
 }
 
 // `row_of` is only asked about the first member of each table.
