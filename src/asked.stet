@@ -1,6 +1,7 @@
 // Reads the value of --at, and finds the logical lines that it asks about.
 import ./code { Span }
 import ./corpus { Corpus }
+import ./digits
 import ./escapes { escaped_path }
 
 // The rows `from..=to` of a file, whose path is spelled as locations print it.
@@ -25,12 +26,7 @@ pub fn parse(value: Str) -> Range {
   Range { path, from, to }
 }
 
-fn parse_row(digits: Str) -> Int {
-  if digits.is_empty() or not digits.bytes.all(byte => byte.is_digit()) { fail Refusal.malformed }
-
-  // A number that's too large for an Int is just another row past the end of the file.
-  digits.to_int() else Int.max_value()
-}
+fn parse_row(text: Str) -> Int { digits.to_number(text) else fail Refusal.malformed }
 
 // The logical lines that lie wholly or partly in the range.
 pub fn Range.lines_in(self, corpus: Corpus) -> Span {

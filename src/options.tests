@@ -1,4 +1,3 @@
-// How the command line is read.
 import ./main { printed_by, run, write_five_line_copies }
 
 with main
