@@ -173,7 +173,7 @@ itself is only tested.
 - Tokenizing, which Python does in a sandbox, and which words are names, keywords or literals. That
   includes encodings, names in other scripts, and that damaged code is read to its end or refused.
   The tests use the Python that builds the program, which `PYTHON` chooses. Some of the code only
-  runs from 3.12 on, so after changing src/tokenizer.py, run `slow/newer_pythons.py` too. It runs the
+  runs from 3.12 on, so after changing src/lexer/, run `slow/newer_pythons.py` too. It runs the
   tests and scripts with each such Python on the PATH or in pyenv, and fails if there's none.
 - Which names are inside an f-string, and that they're kept with the right text. On random f-strings,
   the `unrenamed` rows have to name just what Python's own parser finds.

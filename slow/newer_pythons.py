@@ -1,7 +1,7 @@
 #!/usr/bin/env python3
 """Runs `stet test --scripts` with each Python from 3.12 on that's on the PATH, or that pyenv has installed.
 
-Those versions tokenize an f-string in parts, so they reach code in src/tokenizer.py that 3.11 never
+Those versions tokenize an f-string in parts, so they reach code in src/lexer/ that 3.11 never
 does. This fails if the tests fail with any of them, or if there's none.
 """
 import os
