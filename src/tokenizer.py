@@ -21,6 +21,8 @@ def read(source: bytes) -> list[Lexeme]:
 
 
 def names_in(texts: list[str]) -> list[list[str]]:
+    # `lexeme` has only made a name's spellings agree within one file, and outside its f-strings. A
+    # table compares names across files and with those in f-strings, so it needs their normal forms.
     return [[normal_form(name) for name in identifiers_in(text) if name not in KEYWORDS] for text in texts]
 
 

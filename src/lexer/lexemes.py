@@ -1,5 +1,4 @@
 """Makes the lexemes of a file's text, or refuses it."""
-import io
 import keyword
 import tokenize
 import unicodedata
@@ -8,7 +7,7 @@ from collections.abc import Iterator
 from stet import Kind, Lexeme, NotPython
 
 from .decoding import BAD_BYTE
-from .versions import text_of, whole_tokens
+from .versions import Reader
 
 IGNORED = {tokenize.COMMENT, tokenize.NL, tokenize.ENDMARKER}
 LAYOUT = {tokenize.NEWLINE: Kind.newline, tokenize.INDENT: Kind.indent, tokenize.DEDENT: Kind.dedent}
@@ -17,19 +16,12 @@ BRACKETS = dict.fromkeys("([{", 1) | dict.fromkeys(")]}", -1)
 
 
 def lexemes(text: str) -> list[Lexeme]:
-    # The added line end keeps the last line's tokens from depending on what follows it.
-    lines = io.StringIO(text + "\n", newline=None).readlines()
-    names = {}
+    reader = Reader(text)
+    first_spellings = {}
     # This stops at the first fault. After an unclosed string, tokenize reads the rest of the line
     # again from each quote in it.
-    found = (lexeme(token, lines, names) for token in whole_tokens(lines) if token.type not in IGNORED)
-    try:
-        return list(check_brackets(found))
-    except tokenize.TokenError as error:
-        reason, (row, _) = error.args
-        raise NotPython(min(row, len(lines)), reason)
-    except SyntaxError as error:
-        raise NotPython(error.lineno or 1, error.msg)
+    found = (lexeme(token, reader, first_spellings) for token in reader.tokens() if token.type not in IGNORED)
+    return list(check_brackets(found))
 
 
 def check_brackets(found: Iterator[Lexeme]) -> Iterator[Lexeme]:
@@ -42,17 +34,21 @@ def check_brackets(found: Iterator[Lexeme]) -> Iterator[Lexeme]:
         yield each
 
 
-def lexeme(token: tokenize.TokenInfo, lines: list[str], names: dict[str, str]) -> Lexeme:
-    """`names` has the file's first spelling of each name, by the form that Python compares."""
+def lexeme(token: tokenize.TokenInfo, reader: Reader, first_spellings: dict[str, str]) -> Lexeme:
+    """Every use of a name gets the file's first spelling of it, which `first_spellings` has by normal form.
+
+    The search compares the texts within a passage, so it would take two spellings for two names. The
+    normal form itself won't do as the text, since the report has to show what the file says.
+    """
     row = token.start[0]
     if token.type in LAYOUT:
         return Lexeme(LAYOUT[token.type], "", row)
 
-    text = text_of(token, lines)
+    text = reader.text_of(token)
     if token.type == tokenize.NAME and text in KEYWORDS:
         return Lexeme(KEYWORDS[text], text, row)
     if token.type == tokenize.NAME and text.isidentifier():
-        return Lexeme(Kind.name_, names.setdefault(normal_form(text), text), row)
+        return Lexeme(Kind.name_, first_spellings.setdefault(normal_form(text), text), row)
     if token.type == tokenize.OP:
         return Lexeme(Kind.syntax, text, row)
     if token.type in (tokenize.NUMBER, tokenize.STRING) and not BAD_BYTE.search(text):
@@ -61,4 +57,5 @@ def lexeme(token: tokenize.TokenInfo, lines: list[str], names: dict[str, str]) -
 
 
 def normal_form(name: str) -> str:
+    """Python takes two spellings for one name if they have the same normal form."""
     return unicodedata.normalize("NFKC", name)

@@ -1,5 +1,6 @@
 """Keeps tokenize quick on a long line, from Python 3.12 on."""
 import re
+import sys
 import tokenize
 from collections.abc import Iterator
 
@@ -10,6 +11,10 @@ CUT = re.compile("|".join([
     r"(?<!\\)(?<!\d\.)\b(?=[A-Za-z_])",  # before an identifier, but not in \N or 1.e5
     r"(?<![\\.])(?<![eE][+-])\b(?=\d)",  # before a number, but not in 1.5 or 1e-5
 ]))
+
+
+def needs_pieces(lines: list[str]) -> bool:
+    return sys.version_info >= (3, 12) and max(map(len, lines)) > PIECE_CHARS
 
 
 def tokens_by_pieces(lines: Iterator[str]) -> Iterator[tokenize.TokenInfo]:
