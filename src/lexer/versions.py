@@ -12,6 +12,7 @@ from .long_lines import needs_pieces, tokens_by_pieces
 # From 3.12 on, tokenize warns of an escape such as \{ in the code that it reads.
 warnings.simplefilter("ignore", SyntaxWarning)
 
+LINE_ENDS = {tokenize.NEWLINE, tokenize.NL}
 LONE_BACKSLASH = re.compile(r"(?:[ \t]*\f)*([ \t]*)\\\n")  # a form feed starts the indent over
 MASKED = re.compile(r"[^\x01-\x7f]")
 STRING_STARTS = {n for n, name in tokenize.tok_name.items() if name.endswith("STRING_START")}
@@ -43,7 +44,7 @@ class Reader:
         tokens = tokens_by_pieces(shown) if needs_pieces(self._lines) else tokenize.generate_tokens(shown.__next__)
         try:
             for token in tokens:
-                if token.type in (tokenize.NEWLINE, tokenize.NL):
+                if token.type in LINE_ENDS:
                     self._ended = token.start[0]
                 yield token
         except (tokenize.TokenError, SyntaxError, SystemError) as error:
