@@ -43,10 +43,9 @@ None.
   single copy splits the match there.
 
 ### Passages
-- A passage's size counts its names, literals, keywords and operators.
-- Its length, for `--min-lines`, counts the lines of the file that hold any part of one of those. So
-  a line with only a bracket counts, and one with only a backslash doesn't. A line of a string counts
-  even if it's empty or looks like a comment.
+- A passage's length, for `--min-lines`, counts the lines of the file that hold any part of a token.
+  So a line with only a bracket counts, and one with only a backslash doesn't. A line of a string
+  counts even if it's empty or looks like a comment.
 - Two copies may be indented differently, but their blocks have to agree: each line is as many blocks
   deeper or shallower than its passage's first line as the line that it faces is. With `--at`, a line
   keeps its depth even if the line that opens its block is left out.
