@@ -115,8 +115,8 @@ machine, and 220 MB. With `--at` it takes about as long, and 160 MB.
 Forks of one file take longer than unedited copies of it, by an amount that depends on the file. 400
 forks of argparse.py, each with one line added, take 250 MB and about a third longer than 400 copies.
 Such forks of inspect.py took 2.1 to 2.3 times as long as its copies in three tries, and 1.5 times
-in a fourth. So that case can miss the limits of slow/forks.py, which allows twice the
-time, and make that script fail.
+in a fourth. So that case can miss the limits of slow/forks.py, which allows twice the time, and
+make that script fail.
 
 These shapes of code are slow too.
 - A nearly uniform table can give a huge report. So can hundreds of forks that each rename things,

@@ -60,10 +60,12 @@ pub fn find_unrenamed(compared: Comparison) -> List<Unrenamed> {
   var waiting = renamed_names(compared), missed = List<Unrenamed>()
   spec renamed = waiting
   for offset in 0..compared.size {
+    // Each renamed name is either still waiting for a string, or listed.
     invariant every name, _ in renamed {
       waiting.has(name) or any found in missed { found.name == name }
     }
 
+    // A name stops waiting once it's listed, so it's never listed twice.
     invariant every found in missed { found.offset < offset and not waiting.has(found.name) }
     invariant every name, _ in renamed {
       every at in 0..offset {
